@@ -1,0 +1,158 @@
+// The piece on the pipe, and the rules that it keeps. Other modules can only change a Piece through
+// these methods, so the rules hold whatever the physics or the tools ask for.
+import ./cell { Cell, Micrograms, Millidegrees, Shape, Stain, glass_in, weight }
+
+// `near_radius` is the radius at which the first of its cells begins.
+pub data Offcut { near_radius: F32, cells: List<Cell> }
+
+// `air` is the pressure in the hollow, in pascals above the room's.
+pub type Piece {
+  pub readonly gathered: Int,
+  pub readonly cells: List<Cell>,
+  pub readonly offcuts: List<Offcut> = [],
+  pub readonly air: Size = 0,
+}
+  // The piece and its offcuts hold exactly the glass that was gathered.
+  claim weight(@cells) + @offcuts.sum(offcut => weight(offcut.cells)) == @gathered
+  // A hollow that has been opened holds no pressure.
+  claim @offcuts.is_empty() or @air == 0
+  claim @cells.size >= 1
+
+pub fn Piece.new(take cells: List<Cell>) -> Piece {
+  require cells.size >= 1
+  claim identical(result.cells, cells) and result.is_sealed() and result.air == 0
+
+  Piece { gathered: glass_in(cells), cells }
+}
+
+// A gather is closed at its tip, and only losing some of its wall can open it.
+pub fn Piece.is_sealed(self) -> Bool { @offcuts.is_empty() }
+
+// Every cell that was too cold to flow is as it was, and so is the edge that it begins at.
+pub spec fn cold_glass_stayed(before: [Cell], after: [Cell]) -> Bool {
+  before.size == after.size and every k in 0..before.size {
+    if not before[k].is_soft() {
+      identical(after[k], before[k])
+        and (k == 0 or identical(after[k - 1].shape.radius, before[k - 1].shape.radius))
+    }
+  }
+}
+
+pub spec fn cold_cells(cells: [Cell]) -> [Cell] { cells.filter(cell => not cell.is_soft()) }
+
+// ## Air
+
+pub fn Piece.blow(edit self, pascals: Size) {
+  claim if old @is_sealed() { @air == old @air + pascals } else { identical(self, old self) }
+  claim identical(self, Piece { ..old self, air: @air })
+
+  if @is_sealed() { @air += pascals }
+}
+
+pub fn Piece.vent(edit self, pascals: Size) {
+  claim @air == max(old @air - pascals, 0)
+  claim identical(self, Piece { ..old self, air: @air })
+
+  @air = max(@air - pascals, 0)
+}
+
+// ## Heat and color, which move no glass
+
+pub fn Piece.set_heat(edit self, at: Size, heat: Millidegrees) {
+  require at < @cells.size
+  claim @cells.size == old @cells.size
+  claim every k, cell in old @cells {
+    identical(@cells[k], if k == at { Cell { ..cell, heat } } else { cell })
+  }
+
+  @cells[at].heat = heat
+}
+
+pub fn Piece.set_stain(edit self, at: Size, stain: Stain) {
+  require at < @cells.size
+  claim @cells.size == old @cells.size
+  claim every k, cell in old @cells {
+    identical(@cells[k], if k == at and cell.is_soft() { Cell { ..cell, stain } } else { cell })
+  }
+
+  if @cells[at].is_soft() { @cells[at].stain = stain }
+}
+
+// ## Flow
+
+// Passes glass to a neighbor, if both cells are soft and the giver would have some left.
+pub fn Piece.pass(edit self, from: Size, to: Size, glass: Micrograms) {
+  require from < @cells.size and to < @cells.size and (to == from + 1 or from == to + 1)
+  spec giver = old @cells[from]
+  spec taker = old @cells[to]
+  spec moved = if giver.is_soft() and taker.is_soft() and glass < giver.glass { glass } else { 0 }
+  claim @cells[from].glass == giver.glass - moved and @cells[to].glass == taker.glass + moved
+  claim cold_glass_stayed(old @cells, @cells)
+
+  if not @cells[from].is_soft() or not @cells[to].is_soft() { return }
+  if glass >= @cells[from].glass { return }
+  stain = @cells[from].stain
+  @cells[from].glass -= glass
+  @cells[to].receive(glass, stain)
+}
+
+// An edge is shared by two cells, so it can only move if both are soft. A sealed tip stays shut.
+pub fn Piece.is_edge_free(self, at: Size) -> Bool {
+  require at < @cells.size
+
+  is_tip = at == @cells.size - 1
+  @cells[at].is_soft() and (if is_tip { not @is_sealed() } else { @cells[at + 1].is_soft() })
+}
+
+// Gives a cell as much of a new shape as it's free to take.
+pub fn Piece.reshape(edit self, at: Size, shape: Shape) {
+  require at < @cells.size
+  claim cold_glass_stayed(old @cells, @cells)
+  claim if old @is_edge_free(at) { identical(@cells[at].shape, shape) }
+
+  if not @cells[at].is_soft() { return }
+  radius = if @is_edge_free(at) { shape.radius } else { @cells[at].shape.radius }
+  @cells[at].shape = Shape { ..shape, radius }
+}
+
+// Divides a soft cell in two. The part nearer the pipe gets this shape and this much of the glass.
+pub fn Piece.split(edit self, at: Size, shape: Shape, glass: Micrograms) {
+  require at < @cells.size
+  claim identical(cold_cells(@cells), cold_cells(old @cells))
+
+  whole = @cells[at]
+  if not whole.is_soft() or glass >= whole.glass { return }
+  Shape { radius, run, bend } = whole.shape
+  rest = Shape { radius, run: run - shape.run, bend: bend - shape.bend }
+  @cells[at] = Cell { ..whole, glass: whole.glass - glass, shape: rest }
+  @cells.insert(at, Cell { ..whole, glass, shape })
+}
+
+// Joins a cell and the next one, if both are soft.
+pub fn Piece.merge(edit self, at: Size) {
+  require at + 1 < @cells.size
+  claim identical(cold_cells(@cells), cold_cells(old @cells))
+
+  (near, far) = (@cells[at], @cells[at + 1])
+  if not near.is_soft() or not far.is_soft() { return }
+  Shape { radius, run, bend } = far.shape
+  shape = Shape { radius, run: near.shape.run + run, bend: near.shape.bend + bend }
+  var joined = Cell { ..near, shape }
+  joined.receive(far.glass, far.stain)
+  @cells[at] = joined
+  _ = @cells.remove(at + 1)
+}
+
+// ## Cutting
+
+// Keeps this many cells on the pipe. The rest become an offcut, which opens the hollow.
+pub fn Piece.cut(edit self, keep: Size) {
+  require 1 <= keep < @cells.size
+  claim identical(@cells[..], (old @cells)[..keep]) and not @is_sealed()
+  claim @offcuts.size == old @offcuts.size + 1
+  claim identical(@offcuts[@offcuts.size - 1].cells[..], (old @cells)[keep..])
+
+  @offcuts.push(Offcut { near_radius: @cells[keep - 1].shape.radius, cells: @cells[keep..] })
+  @cells.truncate(keep)
+  @air = 0
+}

@@ -1,0 +1,47 @@
+import shading { gray }
+
+// A piece with 100 micrograms in each cell, at these temperatures.
+fn piece_at(heats: [Millidegrees]) -> Piece {
+  Piece(heats.map(heat => Cell { glass: 100, heat, shape: Shape { radius: 2.0, run: 1.0 } }))
+}
+
+fn amounts(piece: Piece) -> List<Int> { piece.cells.map(cell => Int(cell.glass)) }
+
+test "glass passes at the softening point, and not a thousandth of a degree below it" {
+  var piece = piece_at([700_000, 700_000, 699_999])
+  piece.pass(0, 1, 30)
+  piece.pass(1, 2, 5)
+  piece.pass(2, 1, 7)
+  expect amounts(piece) == [70, 130, 100]
+}
+
+test "glass takes its color with it" {
+  var piece = piece_at([900_000, 900_000])
+  piece.set_stain(0, Stain { dye: gray(5.0) })
+  piece.pass(0, 1, 25)
+  expect piece.cells[1].stain.dye.r.is_near(1.0, 0.001)
+}
+
+test "a cold neighbor and a sealed tip each hold an edge still" {
+  var piece = piece_at([900_000, 900_000, 20_000, 900_000])
+  for k in 0..4 { piece.reshape(k, Shape { radius: 5.0, run: 3.0 }) }
+  expect piece.cells.map(cell => cell.shape.radius) == [5.0, 2.0, 2.0, 2.0]
+  expect piece.cells.map(cell => cell.shape.run) == [3.0, 3.0, 1.0, 3.0]
+}
+
+test "merging undoes a split" {
+  var piece = piece_at([900_000])
+  piece.split(0, Shape { radius: 1.5, run: 0.25 }, 40)
+  expect amounts(piece) == [40, 60]
+  piece.merge(0)
+  expect piece == piece_at([900_000])
+}
+
+test "a cut lets the air out, and no more can be blown in" {
+  var piece = piece_at([900_000, 900_000, 900_000])
+  piece.blow(500)
+  expect piece.air == 500
+  piece.cut(1)
+  piece.blow(500)
+  expect piece.air == 0 and amounts(piece) == [100] and glass_in(piece.offcuts[0].cells) == 200
+}
