@@ -1,0 +1,57 @@
+// Measurements of the wall, which follow from its cells. A place in the wall is a Vec2 whose x is
+// the distance along the axis from the pipe's end, and whose y is the radius.
+import math { tau }
+import shading { Vec2, vec2 }
+import ./cell { Cell, softening_point }
+
+// The middle of the wall begins at this radius, where it grips the pipe.
+pub const collar_radius: F32 = 1.35
+pub const micrograms_per_cc: F32 = 2_500_000
+
+// A cell, measured. It runs from `near` to `far` in the direction `slope`.
+pub data Ring {
+  near: Vec2,
+  far: Vec2,
+  slope: Vec2,
+  length: F32,
+  volume: F32,
+  thickness: F32,
+  fluidity: F32,
+}
+
+pub fn measure(cells: [Cell], near_radius: F32 = collar_radius) -> List<Ring> {
+  var rings = List<Ring>(), near = vec2(0, near_radius)
+  for cell in cells {
+    far = vec2(near.x + cell.shape.run, cell.shape.radius)
+    length = max((far - near).length(), 0.001)
+    volume = F32(cell.glass) / micrograms_per_cc
+    thickness = volume / max(area_between(near, far), 0.001)
+    slope = (far - near) / length
+    rings.push(Ring { near, far, slope, length, volume, thickness, fluidity: fluidity(cell) })
+    near = far
+  }
+
+  rings
+}
+
+// The area that a line sweeps out as it turns around the axis.
+pub fn area_between(near: Vec2, far: Vec2) -> F32 {
+  tau * (near.y + far.y) / 2 * (far - near).length()
+}
+
+// How readily a cell flows. It's 0 below the softening point, and 1 at 1,100 °C.
+pub fn fluidity(cell: Cell) -> F32 {
+  if not cell.is_soft() { return 0 }
+  0.005 + (F32(cell.heat - softening_point) / 400_000).powi(2)
+}
+
+pub fn Ring.middle(self) -> Vec2 { (@near + @far) / 2 }
+
+// The direction that leads straight out through the wall.
+pub fn Ring.outward(self) -> Vec2 { vec2(-@slope.y, @slope.x) }
+
+pub fn widest(rings: [Ring]) -> F32 { rings.map(ring => ring.far.y).max() else 0 }
+
+pub fn reach(rings: [Ring]) -> F32 { rings.map(ring => ring.far.x).max() else 0 }
+
+pub fn thinnest(rings: [Ring]) -> F32 { rings.map(ring => ring.thickness).min() else 0 }
