@@ -4,7 +4,7 @@
 // The parts that can move are numbered along the wall. Cell k has its near radius at 2k, its run at
 // 2k + 1, and its far radius at 2k + 2.
 import math { pi }
-import shading { smoothstep }
+import shading { Vec2, clamp, smoothstep }
 import ./cell { Shape }
 import ./drag { Drag }
 import ./piece { Piece, cold_glass_stayed }
@@ -22,23 +22,25 @@ const pascals_per_cc: F32 = 13
 // No cell changes by more than this share of its size in a second, which keeps each step small.
 const fastest_strain: F32 = 0.8
 
-// `hang` is 1 when the pipe points straight down, and `spin` is 1 at full speed.
-pub data Load { hang: F32 = 0.0, spin: F32 = 0.0 }
+// `hang` is the share of gravity that pulls along the pipe. `down` is the share that pulls across
+// it, as seen from the turning pipe. `spin` is 1 at full speed.
+pub data Load { hang: F32 = 0.0, down: Vec2 = Vec2.zero(), spin: F32 = 0.0 }
 
 pub fn stretch(edit piece: Piece, load: Load, seconds: F32) {
   claim cold_glass_stayed(old piece.cells, piece.cells)
 
   rings = wall.measure(piece.cells)
   solver = drag_of(piece, rings).solver()
+  var speeds = solver.speeds(forces_on(rings, load))
   swelling = swelling_of(rings)
   per_pascal = solver.speeds(swelling.map(area => area * force_per_pascal))
 
   // The hollow's growth uses up some of the pressure, and only what's left pushes on the wall.
-  growth = dot(swelling, per_pascal) * seconds
-  pressure = F32(piece.air) / (1 + growth * pascals_per_cc)
+  air = F32(piece.air)
+  spare = air - dot(swelling, speeds) * seconds * pascals_per_cc
+  pressure = clamp(spare / (1 + dot(swelling, per_pascal) * seconds * pascals_per_cc), 0, air)
   piece.vent(piece.air - pressure.to_int_clamped(0, piece.air))
 
-  var speeds = solver.speeds(forces_on(rings, load))
   for part, speed in per_pascal { speeds[part] += speed * pressure }
   advance(edit piece, speeds, seconds / max(strain_of(rings, speeds) / fastest_strain, 1))
 }
