@@ -1,0 +1,89 @@
+// The bench: a piece on its pipe, and what somebody's hands are doing to it.
+import math { tau }
+import shading { cos, direction, mix, modulo, saturate, sin, smoothstep, vec2 }
+import ./glass/flow
+import ./glass/heat
+import ./glass/piece { Piece }
+import ./glass/stretch { Load }
+import ./glass/wall
+import ./outline { Edge, Pose, outline }
+import ./stage
+
+pub const rolling_spin: F32 = 0.2
+const steepest_tilt: F32 = 1.25
+const lung_pascals: F32 = 3000
+
+// `spin` and `tilt` run from 0 to 1.
+pub data Hands {
+  spin: F32 = rolling_spin,
+  tilt: F32 = 0.0,
+  is_blowing: Bool = false,
+  is_reheating: Bool = false,
+}
+
+// `spin`, `tilt`, `breath` and `carried` each follow the hands smoothly, from 0 to 1.
+pub type Bench {
+  pub readonly piece: Piece,
+  pub readonly hands: Hands = Hands {},
+  pub readonly spin: F32 = rolling_spin,
+  pub readonly breath: F32 = 0.0,
+  tilt: F32 = 0.0,
+  turn: F32 = 0.0,
+  carried: F32 = 0.0,
+}
+
+pub fn Bench.new(take piece: Piece) -> Bench { Bench { piece } }
+
+// How far the piece is on its way to the furnace, from 0 to 1.
+pub fn Bench.reheating(self) -> F32 { smoothstep(0, 1, @carried) }
+
+// A tilted pipe is held higher, to leave the glass room to hang.
+pub fn Bench.pose(self) -> Pose {
+  angle = @tilt * steepest_tilt
+  at_bench = vec2(-13 + 7 * sin(angle), 2 - 15 * sin(angle))
+  at_furnace =
+    stage.furnace_at - direction(angle) * (0.6 * @piece.cells.sum(cell => cell.shape.run))
+  Pose { at: at_bench.mix(at_furnace, @reheating()), angle, turn: @turn }
+}
+
+pub fn Bench.edges(self) -> List<Edge> { outline(@piece.cells, @pose()) }
+
+pub fn Bench.step(edit self, hands: Hands, seconds: F32) {
+  @follow(hands, seconds)
+  heat.cool(edit @piece, seconds)
+  if @carried > 0.7 { @reheat(seconds) }
+  breathe(edit @piece, hands.is_blowing, seconds)
+
+  angle = @tilt * steepest_tilt
+  load = Load { hang: sin(angle), down: direction(@turn) * cos(angle), spin: @spin }
+  flow.flow(edit @piece, load, seconds)
+  flow.redivide(edit @piece)
+  flow.tear(edit @piece)
+}
+
+fn Bench.follow(edit self, hands: Hands, seconds: F32) {
+  @hands = hands
+  @spin = mix(@spin, hands.spin, 2.5 * seconds)
+  @tilt = mix(@tilt, hands.tilt, 3 * seconds)
+  @breath = mix(@breath, if hands.is_blowing { 1 } else { 0 }, 8 * seconds)
+  @carried = saturate(@carried + (if hands.is_reheating { seconds } else { -seconds }))
+  @turn = modulo(@turn + 15 * @spin * seconds, tau)
+}
+
+// The furnace is gentlest by the pipe, which stays outside its mouth.
+fn Bench.reheat(edit self, seconds: F32) {
+  rings = wall.measure(@piece.cells)
+  heat.warm(edit @piece, seconds, k => 0.06 + 0.2 * smoothstep(1, 9, rings[k].middle().length()))
+}
+
+// Lungs fill the hollow up to their own pressure, and it leaks back when they leave the pipe.
+fn breathe(edit piece: Piece, is_blowing: Bool, seconds: F32) {
+  claim if not old piece.is_sealed() { identical(piece, old piece) }
+
+  air = F32(piece.air)
+  if is_blowing {
+    piece.blow(((lung_pascals - air) * 6 * seconds).to_int_clamped(0, 3000))
+  } else {
+    piece.vent((air * 8 * seconds).ceil().to_int_clamped(0, piece.air))
+  }
+}

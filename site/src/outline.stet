@@ -1,0 +1,72 @@
+// Where a piece's wall is in the room, once it has drooped. The tools and the pictures both go by
+// this, so what's seen is what's touched.
+import shading { Vec2, direction }
+import ./glass/cell { Cell, Stain }
+import ./glass/heat
+import ./glass/wall
+
+// Where a piece begins, the angle at which it points, and how far it has turned about its own axis.
+pub data Pose { at: Vec2, angle: F32 = 0.0, turn: F32 = 0.0 }
+
+// The circle at which two cells meet. `outward` leads out through the wall, with its x along the
+// axis and its y away from it. `grain` counts the glass before it, so it moves with the glass.
+pub data Edge {
+  center: Vec2,
+  axis: Vec2,
+  radius: F32,
+  outward: Vec2,
+  thickness: F32,
+  degrees: F32,
+  stain: Stain,
+  grain: F32,
+}
+
+// There's one more edge than there are cells.
+pub fn outline(cells: [Cell], pose: Pose, near_radius: F32 = wall.collar_radius) -> List<Edge> {
+  rings = wall.measure(cells, near_radius)
+  var edges = List<Edge>(), center = pose.at, angle = pose.angle, grain: F32 = 0
+  for k in 0..=cells.size {
+    (before, after) = (max(k - 1, 0), min(k, cells.size - 1))
+    if k > 0 {
+      angle += cells[before].shape.bend.dot(direction(pose.turn))
+      center += direction(angle) * cells[before].shape.run
+      grain += rings[before].volume
+    }
+
+    edges.push(Edge {
+      center,
+      axis: direction(angle),
+      radius: if k == 0 { near_radius } else { cells[before].shape.radius },
+      outward: outward_at(rings, k),
+      thickness: (rings[before].thickness + rings[after].thickness) / 2,
+      degrees: (heat.degrees(cells[before]) + heat.degrees(cells[after])) / 2,
+      stain: cells[before].stain.mix(cells[after].stain, 0.5),
+      grain,
+    })
+  }
+
+  edges
+}
+
+fn outward_at(rings: [wall.Ring], edge: Int) -> Vec2 {
+  (before, after) = (rings[max(edge - 1, 0)], rings[min(edge, rings.size - 1)])
+  is_closed_tip = edge == rings.size and before.far.y == 0
+  if is_closed_tip { return Vec2 { x: 1, y: 0 } }
+  (before.outward() + after.outward()).normalize_or_zero()
+}
+
+// Where the cross-section meets this edge. `side` is 1 or -1, and `depth` runs from -1 at the inner
+// face to 1 at the outer one.
+pub fn Edge.place(self, side: F32, depth: F32 = 0) -> Vec2 {
+  offset = @outward * (depth * @thickness / 2)
+  @center + @axis * offset.x + @axis.perpendicular() * (side * max(@radius + offset.y, 0))
+}
+
+// The way from the nearer side of this edge to a point, with x along the axis and y away from it.
+pub fn Edge.way_to(self, point: Vec2) -> Vec2 {
+  offset = point - @center
+  Vec2 { x: offset.dot(@axis), y: offset.cross(@axis).abs() - @radius }
+}
+
+// How far a point is from the glass here, which is 0 inside the wall.
+pub fn Edge.gap_to(self, point: Vec2) -> F32 { max(@way_to(point).length() - @thickness / 2, 0) }
