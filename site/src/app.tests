@@ -1,0 +1,51 @@
+import shading { Vec2, vec2 }
+import test_tabs { BrowserTab, TestColor, css, open_blank_tab, open_tab, wait }
+import ./stage
+
+with test_tabs
+
+// This window shows the studio at five pixels to the centimeter.
+fn open_studio() -> BrowserTab {
+  tab = open_blank_tab()
+  tab.add_gpu()
+  tab.resize(512, 320)
+  tab.visit("/")
+  tab.set_frame_rate(10)
+  tab.set_gpu_drawing(false)
+  tab
+}
+
+// Drawing is slow without a real GPU, so it's only turned on when there's something to look at.
+fn look(tab: BrowserTab) {
+  tab.set_gpu_drawing(true)
+  wait(200ms)
+}
+
+fn in_window(at: Vec2) -> (F64, F64) { (256.0 + F64(at.x) * 5.0, 160.0 + F64(at.y) * 5.0) }
+
+fn color_at(tab: BrowserTab, at: Vec2) -> TestColor {
+  (x, y) = in_window(at)
+  tab.color_at(css("canvas"), x, y)
+}
+
+fn is_molten(color: TestColor) -> Bool { color.r > 220 and color.b < 130 }
+
+fn is_dark(color: TestColor) -> Bool { color.r < 130 and color.g < 90 and color.b < 90 }
+
+test "a molten gather is on the end of the pipe, beside the furnace" {
+  set_time_limit(120s)
+  tab = open_studio()
+  look(tab)
+  expect is_molten(color_at(tab, vec2(-6.5, -2))) and is_molten(color_at(tab, vec2(-6.5, 6)))
+  expect is_dark(color_at(tab, vec2(8, 2)))
+
+  grip = color_at(tab, vec2(-42, 0.9))
+  expect grip.r > color_at(tab, vec2(-42, 6)).r + 30
+  expect color_at(tab, stage.furnace_at + vec2(7, 0)).r > 180
+}
+
+test "a browser without WebGPU is told what it needs" {
+  tab = open_tab("/")
+  wait(100ms)
+  expect tab.is_visible("This page needs WebGPU.")
+}

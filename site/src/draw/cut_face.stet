@@ -1,0 +1,56 @@
+// The face that the cross-section cuts through the wall, on both sides of the axis.
+import gpu
+import graphics as g
+import shading { Rgb, abs, exp, mix, rgb, saturate, smoothstep, white }
+import ../glass/cell { Stain }
+import ../outline { Edge }
+import ./light { glow }
+
+data Patch { near: Edge, far: Edge, side: F32 }
+
+// `depth` runs from -1 to 1 through the wall, and `along` from -1 to 1 along the cell.
+data Spot { depth: F32, along: F32, thickness: F32, degrees: F32, stain: Stain }
+
+pub fn draw(edit pass: g.RenderPass, edges: [Edge]) {
+  var list = List<Patch>()
+  for k in 1..edges.size {
+    list.push(Patch { near: edges[k - 1], far: edges[k], side: 1 })
+    list.push(Patch { near: edges[k - 1], far: edges[k], side: -1 })
+  }
+
+  (patches, camera) = (gpu.Buffer.of(list), pass.camera)
+  pass.draw_indexed(
+    gpu.Buffer.of([0, 1, 2, 2, 1, 3]),
+    patches.size,
+    g.PipelineOptions { blend: :alpha, depth: :ignore, cull: :neither },
+    (corner, k) => {
+      patch = patches.items()[k]
+      along: F32 = if corner < 2 { -1 } else { 1 }
+      depth: F32 = if corner % 2 == 0 { -1 } else { 1 }
+      Edge { thickness, degrees, stain, .. } = if corner < 2 { patch.near } else { patch.far }
+
+      // A wall that's about to burst would be thinner than a pixel, so it's drawn a little wider.
+      at = (if corner < 2 { patch.near } else { patch.far }).place(
+        patch.side,
+        depth * max(1, 0.16 / thickness),
+      )
+      (camera.project(at), Spot { depth, along, thickness, degrees, stain })
+    },
+    (_, spot, _) => g.Output { color: spot.color().opaque() },
+  )
+}
+
+fn Spot.color(self) -> Rgb {
+  tint = @stain.dye.map(amount => exp(-amount))
+  coloring = saturate((@stain.dye.r + @stain.dye.g + @stain.dye.b) / 4)
+  from_face = (1 - abs(@depth)) * @thickness / 2
+
+  // A thick wall is brightest in its middle, and a faint line shows where its cells meet.
+  core = 75 * (1 - exp(-from_face)) - 35
+  seam = mix(1, 0.88, smoothstep(0.7, 1, abs(@along)))
+  fire = glow(@degrees + core + 60 * smoothstep(0.14, 0.04, from_face))
+  cold = rgb(0.55, 0.85, 0.8).mix(white, max(coloring, @stain.lace)) * tint
+    * mix(0.75, 0.25, smoothstep(0.04, 0.25, from_face))
+  (fire * white.mix(tint, 0.8) + cold * mix(smoothstep(850, 500, @degrees), 1, coloring * 0.7))
+    * seam
+}

@@ -1,0 +1,40 @@
+// The blowpipe, cut open like the glass so that breath can be seen going down it.
+import shading { Quad, Rgba, Vec2, abs, direction, fract, mix, noise, rgb, sin, smoothstep, vec2 }
+import ../outline { Pose }
+import ./light { Lighting, glow }
+
+const length: F32 = 160
+const bore: F32 = 0.55
+
+// `degrees` is the temperature of the glass on its end.
+pub data Pipe { pose: Pose, breath: F32, degrees: F32 }
+
+pub fn Pipe.quad(self) -> Quad {
+  Quad.stroke(@pose.at - direction(@pose.angle) * length, @pose.at, 2.5)
+}
+
+pub fn Pipe.color_at(self, at: Vec2, lighting: Lighting) -> Rgba {
+  axis = direction(@pose.angle)
+  (back, across) = ((@pose.at - at).dot(axis), axis.cross(at - @pose.at))
+  is_grip = 22 < back < 36
+  radius = if is_grip { 1.6 } else { mix(2.05, 1.2, smoothstep(1, 9, back)) }
+
+  // The brass grip is cut with a spiral, which shows how fast the pipe is turning.
+  spiral = smoothstep(-0.6, 0.6, sin(back * 2.2 + across * 1.6 - @pose.turn * 2))
+  brushing = 0.8 + 0.4 * noise(vec2(back * 0.25, across * 7 + sin(@pose.turn) * 2))
+  metal = if is_grip {
+    rgb(1.5, 0.7, 0.16) * (0.35 + 0.65 * spiral)
+  } else {
+    rgb(0.5, 0.5, 0.5) * brushing
+  }
+
+  shine = 0.35
+    + 1.5 * smoothstep(0.4, 0, abs(across / radius + 0.7))
+    + 0.4 * smoothstep(0.3, 0, abs(across / radius - 0.65))
+  steel = metal * lighting.on(at) * shine + glow(@degrees + 60 - back * 35)
+
+  puffs = smoothstep(0.5, 0, abs(fract(back / 7 + lighting.time * 4) - 0.5))
+  air = rgb(0.004, 0.004, 0.006) + rgb(0.25, 0.6, 1) * (@breath * (0.25 + puffs))
+  steel.mix(air, lighting.cover(abs(across) - bore))
+    .with_alpha(lighting.cover(max(abs(across) - radius, -back)))
+}
