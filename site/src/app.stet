@@ -2,8 +2,10 @@
 import browser
 import gpu
 import graphics
-import ./bench { Hands }
+import ./controls { Controls }
 import ./draw/scene
+import ./readout { Figures, Readout }
+import ./visitor
 import ./world { World }
 
 const step_seconds = 1.0 / 60.0
@@ -38,7 +40,7 @@ task play {
     graphics.resize_to_display(canvas, most_pixels: 2_500_000)
     @studio.resize(F32(max(canvas.width, 1)) / F32(max(canvas.height, 1)))
     while unspent >= step_seconds {
-      @studio.step(Hands {}, F32(step_seconds))
+      @studio.step(visitor.hands(), F32(step_seconds))
       unspent -= step_seconds
     }
 
@@ -47,12 +49,22 @@ task play {
 }
 
 view Page() {
-  <main>
+  <main class="dark">
     <canvas
       role="img"
       aria-label="Molten glass on a blowpipe, in cross-section, beside a furnace."
       on.mount={@screen = element}
     ></canvas>
-    if @has_gpu == false { <p>"This page needs WebGPU."</p> }
+    if @has_gpu == false {
+      <p class="no-gpu">"This page needs WebGPU."</p>
+    } else {
+      <div class="placard">
+        <h1>"Blowing a Glass Bubble"</h1>
+        <Readout figures={Figures.of(@studio.bench.piece)}/>
+      </div>
+      <div class="dock">
+        <Controls hands={@studio.bench.hands}/>
+      </div>
+    }
   </main>
 }

@@ -21,6 +21,18 @@ fn look(tab: BrowserTab) {
   wait(200ms)
 }
 
+fn let_pass(tab: BrowserTab, time: Duration) {
+  tab.set_gpu_drawing(false)
+  wait(time)
+}
+
+fn blow_for(tab: BrowserTab, time: Duration) {
+  tab.hover("Blow")
+  tab.pointer_down()
+  let_pass(tab, time)
+  tab.pointer_up()
+}
+
 fn in_window(at: Vec2) -> (F64, F64) { (256.0 + F64(at.x) * 5.0, 160.0 + F64(at.y) * 5.0) }
 
 fn color_at(tab: BrowserTab, at: Vec2) -> TestColor {
@@ -42,6 +54,39 @@ test "a molten gather is on the end of the pipe, beside the furnace" {
   grip = color_at(tab, vec2(-42, 0.9))
   expect grip.r > color_at(tab, vec2(-42, 6)).r + 30
   expect color_at(tab, stage.furnace_at + vec2(7, 0)).r > 180
+}
+
+test "blowing turns the gather into a bubble, and keeps all of its glass" {
+  set_time_limit(120s)
+  tab = open_studio()
+  expect tab.texts(css("dd"))
+    == ["1,130 °C, soft", "15.3 mm", "sealed", "2,189 g", "2,189 g", "0 g"]
+
+  blow_for(tab, 4s)
+  look(tab)
+  expect is_molten(color_at(tab, vec2(-1.4, -8.5))) and is_molten(color_at(tab, vec2(-1.4, 12.5)))
+  expect not is_molten(color_at(tab, vec2(-6.5, -2)))
+  expect tab.texts(css("dd"))[2..] == ["sealed", "2,189 g", "2,189 g", "0 g"]
+}
+
+test "tilting hangs the gather below the pipe, and reheating carries it to the furnace and back" {
+  set_time_limit(120s)
+  tab = open_studio()
+  tab.type("Tilt", "100")
+  let_pass(tab, 2s)
+  look(tab)
+  expect is_molten(color_at(tab, vec2(0, -7))) and is_dark(color_at(tab, vec2(-6.5, 6)))
+  expect color_at(tab, stage.furnace_at + vec2(1, 3.5)).g < 170
+
+  tab.click("Reheat")
+  let_pass(tab, 2s)
+  look(tab)
+  expect is_dark(color_at(tab, vec2(0, -7)))
+  expect color_at(tab, stage.furnace_at + vec2(1, 3.5)).g > 170
+
+  let_pass(tab, 2s)
+  look(tab)
+  expect is_molten(color_at(tab, vec2(0, -6)))
 }
 
 test "a browser without WebGPU is told what it needs" {
