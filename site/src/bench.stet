@@ -1,32 +1,37 @@
 // The bench: a piece on its pipe, and what somebody's hands are doing to it.
 import math { tau }
-import shading { cos, direction, mix, modulo, saturate, sin, smoothstep, vec2 }
+import shading { Vec2, cos, direction, mix, modulo, saturate, sin, smoothstep, vec2 }
 import ./glass/flow
 import ./glass/heat
 import ./glass/piece { Piece }
-import ./glass/stretch { Load }
+import ./glass/stretch { Load, Press }
 import ./glass/wall
 import ./outline { Edge, Pose, outline }
 import ./stage
+import ./tools { Tool }
 
 pub const rolling_spin: F32 = 0.2
 const steepest_tilt: F32 = 1.25
 const lung_pascals: F32 = 3000
 
-// `spin` and `tilt` run from 0 to 1.
+// `spin` and `tilt` run from 0 to 1. `aim` is where the tool is held, if it's been picked up.
 pub data Hands {
+  tool: Tool = :torch,
+  aim: Vec2? = none,
+  is_pressing: Bool = false,
   spin: F32 = rolling_spin,
   tilt: F32 = 0.0,
   is_blowing: Bool = false,
   is_reheating: Bool = false,
 }
 
-// `spin`, `tilt`, `breath` and `carried` each follow the hands smoothly, from 0 to 1.
+// `spin`, `tilt`, `breath`, `effort` and `carried` each follow the hands smoothly, from 0 to 1.
 pub type Bench {
   pub readonly piece: Piece,
   pub readonly hands: Hands = Hands {},
   pub readonly spin: F32 = rolling_spin,
   pub readonly breath: F32 = 0.0,
+  pub readonly effort: F32 = 0.0,
   tilt: F32 = 0.0,
   turn: F32 = 0.0,
   carried: F32 = 0.0,
@@ -49,16 +54,37 @@ pub fn Bench.pose(self) -> Pose {
 pub fn Bench.edges(self) -> List<Edge> { outline(@piece.cells, @pose()) }
 
 pub fn Bench.step(edit self, hands: Hands, seconds: F32) {
+  presses = @use_tool(hands, seconds)
   @follow(hands, seconds)
   heat.cool(edit @piece, seconds)
   if @carried > 0.7 { @reheat(seconds) }
   breathe(edit @piece, hands.is_blowing, seconds)
 
   angle = @tilt * steepest_tilt
-  load = Load { hang: sin(angle), down: direction(@turn) * cos(angle), spin: @spin }
+  load = Load { hang: sin(angle), down: direction(@turn) * cos(angle), spin: @spin, presses }
   flow.flow(edit @piece, load, seconds)
   flow.redivide(edit @piece)
   flow.tear(edit @piece)
+}
+
+// Some tools do their work at once. The others press on the wall, and leave the rest to its flow.
+fn Bench.use_tool(edit self, hands: Hands, seconds: F32) -> List<Press> {
+  if not hands.is_pressing { return [] }
+  aim = hands.aim else return []
+  edges = @edges()
+  edge = tools.grip(edges, aim) else return []
+  match hands.tool {
+    :torch => tools.torch(edit @piece, edges, aim, seconds)
+    :color(color) => tools.add_color(edit @piece, color, edge, seconds)
+    :jacks => return tools.jacks(wall.measure(@piece.cells), edge)
+    :paddle => return tools.paddle(wall.measure(@piece.cells))
+    :shears => {
+      is_new_press = not @hands.is_pressing
+      if is_new_press and tools.cutting_line(@piece, edge) is some(keep) { @piece.cut(keep) }
+    }
+  }
+
+  []
 }
 
 fn Bench.follow(edit self, hands: Hands, seconds: F32) {
@@ -66,6 +92,7 @@ fn Bench.follow(edit self, hands: Hands, seconds: F32) {
   @spin = mix(@spin, hands.spin, 2.5 * seconds)
   @tilt = mix(@tilt, hands.tilt, 3 * seconds)
   @breath = mix(@breath, if hands.is_blowing { 1 } else { 0 }, 8 * seconds)
+  @effort = mix(@effort, if hands.is_pressing { 1 } else { 0 }, 14 * seconds)
   @carried = saturate(@carried + (if hands.is_reheating { seconds } else { -seconds }))
   @turn = modulo(@turn + 15 * @spin * seconds, tau)
 }

@@ -32,3 +32,46 @@ test "the furnace softens a cold piece" {
 test "tilting the pipe draws the glass out" {
   expect reach_of(after(gather(), Hands { tilt: 1 }, 5)) > reach_of(gather()) + 0.8
 }
+
+// A globe on the bench has its middle at about (-5, 2), and its tip at (3, 2).
+fn using(tool: Tool, aim: Vec2) -> Hands { Hands { tool, aim, is_pressing: true } }
+
+test "the torch softens a band where it's aimed, and only that band swells" {
+  cold = even_globe(500)
+  heated = after(cold, using(:torch, vec2(-5, 10)), 3)
+  expect heated.cells[14].is_soft()
+    and not heated.cells[2].is_soft()
+    and not heated.cells[27].is_soft()
+
+  blown = after(heated, Hands { is_blowing: true }, 2)
+  expect width_of(blown) > 9
+  expect blown.cells[2].shape == cold.cells[2].shape
+    and blown.cells.last()?.shape == cold.cells[29].shape
+}
+
+test "color goes on in a band, and only takes on soft glass" {
+  hands = using(:color(:cobalt), vec2(-5, 10))
+  banded = after(even_globe(850), hands, 1)
+  expect banded.cells[14].stain.dye.r > 4
+  expect banded.cells.count(cell => cell.stain.dye.r > 0.1) <= 4
+  expect after(even_globe(600), hands, 1).cells.all(cell => cell.stain.dye.r == 0)
+}
+
+test "the jacks make a waist, but never close it" {
+  pinched = after(even_globe(1100), using(:jacks, vec2(-7, 2)), 10)
+  waist = wall.measure(pinched.cells).filter(ring => 5 < ring.far.x < 7)
+  bore = waist.map(ring => ring.far.y - ring.thickness / 2).min() else 0
+  expect 0.5 < bore < 3 and width_of(pinched) > 5
+}
+
+test "the paddle flattens the tip" {
+  rings = wall.measure(after(even_globe(1000), using(:paddle, vec2(2, 2)), 2).cells)
+  flat = rings.filter(ring => ring.near.x > wall.reach(rings) - 0.2)
+  expect flat[0].near.y > 3
+}
+
+test "the shears cut once for each press, and not when they're out of reach" {
+  cut = after(even_globe(900), using(:shears, vec2(-1, 2)), 1)
+  expect cut.offcuts.size == 1 and reach_of(cut).is_near(12, 0.5)
+  expect after(even_globe(900), using(:shears, vec2(20, 2)), 1).is_sealed()
+}

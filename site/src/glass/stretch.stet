@@ -24,13 +24,29 @@ const fastest_strain: F32 = 0.8
 
 // `hang` is the share of gravity that pulls along the pipe. `down` is the share that pulls across
 // it, as seen from the turning pipe. `spin` is 1 at full speed.
-pub data Load { hang: F32 = 0.0, down: Vec2 = Vec2.zero(), spin: F32 = 0.0 }
+pub data Load {
+  hang: F32 = 0.0,
+  down: Vec2 = Vec2.zero(),
+  spin: F32 = 0.0,
+  presses: List<Press> = [],
+}
+
+// A tool tries to move one part at a steady speed. The stiffer the glass, the more it falls short.
+pub type Press { part: Size, speed: F32, firmness: F32 }
+
+pub fn Press.on_run(cell: Size, speed: F32, firmness: F32) -> Press {
+  Press { part: 2 * cell + 1, speed, firmness }
+}
+
+pub fn Press.on_radius(cell: Size, speed: F32, firmness: F32) -> Press {
+  Press { part: 2 * cell + 2, speed, firmness }
+}
 
 pub fn stretch(edit piece: Piece, load: Load, seconds: F32) {
   claim cold_glass_stayed(old piece.cells, piece.cells)
 
   rings = wall.measure(piece.cells)
-  solver = drag_of(piece, rings).solver()
+  solver = drag_of(piece, rings, load).solver()
   var speeds = solver.speeds(forces_on(rings, load))
   swelling = swelling_of(rings)
   per_pascal = solver.speeds(swelling.map(area => area * force_per_pascal))
@@ -79,7 +95,7 @@ fn stiffness(ring: Ring) -> F32 { ring.volume / max(ring.fluidity, 0.005) }
 
 fn bending_stiffness(ring: Ring) -> F32 { stiffness(ring) * (ring.thickness.powi(2) / 3 + 0.05) }
 
-fn drag_of(piece: Piece, rings: [Ring]) -> Drag {
+fn drag_of(piece: Piece, rings: [Ring], load: Load) -> Drag {
   var drag = Drag(2 * rings.size + 1)
   drag.hold_still(0)
   drag.resist(0, tipping(rings[0]), bending_stiffness(rings[0]) / rings[0].length.powi(2))
@@ -90,6 +106,7 @@ fn drag_of(piece: Piece, rings: [Ring]) -> Drag {
     if not piece.is_edge_free(k) { drag.hold_still(2 * k + 2) }
   }
 
+  for press in load.presses { drag.resist(press.part, [1], press.firmness) }
   drag
 }
 
@@ -145,6 +162,7 @@ fn forces_on(rings: [Ring], load: Load) -> List<F32> {
     forces[2 * k + 2] += (fling - around) / 2 - along.y
   }
 
+  for press in load.presses { forces[press.part] += press.speed * press.firmness }
   forces
 }
 

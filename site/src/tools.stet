@@ -1,0 +1,76 @@
+// The hand tools, and what each does to the glass that it's aimed at.
+import shading { Vec2, exp, saturate, smoothstep }
+import ./colors { Color }
+import ./glass/heat
+import ./glass/piece { Piece }
+import ./glass/stretch { Press }
+import ./glass/wall { Ring }
+import ./outline { Edge }
+
+pub type Tool = torch | jacks | paddle | shears | color(Color)
+
+// The shears can't get closer to the pipe than this many cells.
+const shortest_stub = 4
+
+// The edge that a tool takes hold of, if there's one in reach. A tool reaches across the piece much
+// more readily than along it.
+pub fn grip(edges: [Edge], aim: Vec2) -> Size? {
+  efforts = edges.map(edge => edge.way_to(aim).x.abs() + 0.2 * edge.way_to(aim).y.abs())
+  least = try efforts.min()
+  if least < 6 { efforts.find(least) } else { none }
+}
+
+pub fn torch(edit piece: Piece, edges: [Edge], aim: Vec2, seconds: F32) {
+  heat.warm(edit piece, seconds, k => 0.8 * bell(edges[k + 1].gap_to(aim) / 4))
+}
+
+pub fn add_color(edit piece: Piece, color: Color, edge: Size, seconds: F32) {
+  for k, distance in distances_from(wall.measure(piece.cells), edge) {
+    stain = piece.cells[k].stain
+    share = saturate(smoothstep(1.1, 0.5, distance) * 9 * seconds)
+    piece.set_stain(k, stain.mix(color.over(stain), share))
+  }
+}
+
+// The jacks squeeze a waist into the wall, and stop short of closing it.
+pub fn jacks(rings: [Ring], edge: Size) -> List<Press> {
+  var presses = List<Press>()
+  for k, distance in distances_from(rings, edge) {
+    bore = rings[k].far.y - rings[k].thickness / 2
+    firmness = 150 * rings[k].length * bell(distance / 0.9)
+    presses.push(Press.on_radius(k, -2.2 * smoothstep(0.8, 3, bore), firmness))
+  }
+
+  presses
+}
+
+// The paddle flattens whatever sticks out farthest.
+pub fn paddle(rings: [Ring]) -> List<Press> {
+  reach = wall.reach(rings)
+  var presses = List<Press>()
+  for k, ring in rings {
+    contact = smoothstep(0.9, 0.2, reach - ring.middle().x)
+    presses.push(Press.on_run(k, (ring.near.x - ring.far.x) * 2.5, 150 * ring.volume * contact))
+  }
+
+  presses
+}
+
+// Where the shears would cut if they were closed on this edge.
+pub fn cutting_line(piece: Piece, edge: Size) -> Size? {
+  if piece.cells.size <= shortest_stub { return none }
+  edge.clamp(shortest_stub, piece.cells.size - 1)
+}
+
+// How far the middle of each cell is from an edge, along the wall.
+fn distances_from(rings: [Ring], edge: Size) -> List<F32> {
+  var distances = List<F32>(), along = -rings[..edge].sum(ring => ring.length)
+  for ring in rings {
+    distances.push((along + ring.length / 2).abs())
+    along += ring.length
+  }
+
+  distances
+}
+
+fn bell(x: F32) -> F32 { exp(-x * x) }
