@@ -64,6 +64,11 @@ main { --cm: min(100dvh / 64, 100vw / 54); }
 }
 .controls button svg { width: 20px; height: 20px; }
 .controls button.working { box-shadow: 0 0 0 2px #ffd9a0, 0 0 16px #ff8c2a; }
+.controls button[aria-pressed="true"] { color: #ffd9a0; background: #ffffff26; }
+
+.controls .swatch { width: 1.75rem; min-width: 0; }
+.swatch span { width: 0.9rem; height: 2.2rem; border-radius: 1rem; box-shadow: inset 3px 1px 3px #fff7, inset -3px -1px 4px #0007; }
+.swatch .lace { background-image: repeating-linear-gradient(140deg, transparent 0 3px, #4a423c 3px 5px); }
 
 .sliders { display: grid; padding: 0 0.5rem; font-size: 0.75rem; }
 .sliders label { display: flex; justify-content: space-between; align-items: center; font-size: inherit; }

@@ -40,7 +40,7 @@ task play {
     graphics.resize_to_display(canvas, most_pixels: 2_500_000)
     @studio.resize(F32(max(canvas.width, 1)) / F32(max(canvas.height, 1)))
     while unspent >= step_seconds {
-      @studio.step(visitor.hands(), F32(step_seconds))
+      @studio.step(visitor.hands(@studio.camera()), F32(step_seconds))
       unspent -= step_seconds
     }
 
@@ -54,6 +54,10 @@ view Page() {
       role="img"
       aria-label="Molten glass on a blowpipe, in cross-section, beside a furnace."
       on.mount={@screen = element}
+      on.pointerdown={visitor.press(event)}
+      on.pointermove={visitor.point(event)}
+      on.pointerup={visitor.release()}
+      on.pointercancel={visitor.release()}
     ></canvas>
     if @has_gpu == false {
       <p class="no-gpu">"This page needs WebGPU."</p>

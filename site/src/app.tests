@@ -40,6 +40,19 @@ fn color_at(tab: BrowserTab, at: Vec2) -> TestColor {
   tab.color_at(css("canvas"), x, y)
 }
 
+fn point_at(tab: BrowserTab, at: Vec2) {
+  (x, y) = in_window(at)
+  tab.point_at(css("canvas"), x, y)
+}
+
+fn use_tool(tab: BrowserTab, tool: Str, at: Vec2, time: Duration) {
+  tab.click(tool)
+  point_at(tab, at)
+  tab.pointer_down()
+  let_pass(tab, time)
+  tab.pointer_up()
+}
+
 fn is_molten(color: TestColor) -> Bool { color.r > 220 and color.b < 130 }
 
 fn is_dark(color: TestColor) -> Bool { color.r < 130 and color.g < 90 and color.b < 90 }
@@ -87,6 +100,33 @@ test "tilting hangs the gather below the pipe, and reheating carries it to the f
   let_pass(tab, 2s)
   look(tab)
   expect is_molten(color_at(tab, vec2(0, -6)))
+}
+
+test "each tool is drawn where it meets the glass" {
+  set_time_limit(120s)
+  tab = open_studio()
+  point_at(tab, vec2(0, 1.5))
+  tab.pointer_down()
+  let_pass(tab, 500ms)
+  look(tab)
+  expect color_at(tab, vec2(6, 1.5)).b > 230
+  tab.pointer_up()
+
+  for (tool, at) in [
+    ("Pinch", vec2(-7, -11)), ("Flatten", vec2(3, -3)), ("Cut", vec2(-5.6, -9.5)),
+  ] {
+    expect color_at(tab, at).g < 75
+    tab.click(tool)
+    point_at(tab, vec2(-6.5, -3))
+    look(tab)
+    expect color_at(tab, at).g > 75
+  }
+
+  tab.click("Emerald")
+  point_at(tab, vec2(-6.5, -3))
+  look(tab)
+  bar = color_at(tab, vec2(-4.4, -10.5))
+  expect bar.g > bar.r + 40
 }
 
 test "a browser without WebGPU is told what it needs" {

@@ -1,12 +1,42 @@
 // The buttons and sliders along the bottom of the page.
 import icons { Icon }
 import ./bench { Hands }
+import ./colors { Color }
+import ./tools { Tool }
 import ./visitor
 
 // `hands` is what's being done to the piece now.
 pub view Controls(hands: Hands) {
   <div class="controls">
+    <div role="group" aria-label="Tools">
+      <ToolButton tool={:torch} label="Torch" icon={icons.flame} held={hands.tool}/>
+      <ToolButton tool={:jacks} label="Pinch" icon={icons.fold_vertical} held={hands.tool}/>
+      <ToolButton tool={:paddle} label="Flatten" icon={icons.arrow_left_to_line} held={hands.tool}/>
+      <ToolButton tool={:shears} label="Cut" icon={icons.scissors} held={hands.tool}/>
+    </div>
+    <Swatches held={hands.tool}/>
     <PipeControls hands={hands}/>
+  </div>
+}
+
+view ToolButton(tool: Tool, label: Str, icon: icons.Drawing, held: Tool) {
+  <button class="ghost" aria-pressed={held == tool} on.click={visitor.pick_up(tool)}>
+    <Icon name={icon}/>{label}
+  </button>
+}
+
+view Swatches(held: Tool) {
+  <div role="group" aria-label="Colors">
+    for color in Color.all {
+      <button
+        class="ghost swatch"
+        aria-label={color.label}
+        aria-pressed={held == :color(color)}
+        on.click={visitor.pick_up(:color(color))}
+      >
+        <span class.lace={color == :lace} style.background-color={color.swatch}></span>
+      </button>
+    }
   </div>
 }
 

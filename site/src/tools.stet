@@ -50,7 +50,7 @@ pub fn paddle(rings: [Ring]) -> List<Press> {
   var presses = List<Press>()
   for k, ring in rings {
     contact = smoothstep(0.9, 0.2, reach - ring.middle().x)
-    presses.push(Press.on_run(k, (ring.near.x - ring.far.x) * 2.5, 150 * ring.volume * contact))
+    presses.push(Press.on_run(k, (ring.near.x - ring.far.x) * 1.1, 150 * ring.volume * contact))
   }
 
   presses

@@ -1,10 +1,39 @@
 // What the visitor is doing with the controls.
+import shading { Camera2d, Vec2, vec2 }
 import ./bench { Hands }
+import ./tools { Tool }
+
+var tool = Tool.torch
+
+// This runs from (0, 0) to (1, 1) across the window.
+var pointer: Vec2? = none
+var is_pointer_down = false
 
 // The spin and the tilt are percentages.
-pub var spin = 20
-pub var tilt = 0
+var spin = 20
+var tilt = 0
 var is_blow_held = false
+
+pub fn pick_up(chosen: Tool) { @tool = chosen }
+
+pub fn point(event: PointerEvent) {
+  @pointer = vec2(F32(event.x / max(event.width, 1.0)), F32(event.y / max(event.height, 1.0)))
+}
+
+pub fn press(event: PointerEvent) {
+  point(event)
+  @is_pointer_down = true
+  tap()
+}
+
+pub fn release() { @is_pointer_down = false }
+
+// A tap can begin and end between two frames, so each press counts for a little while.
+action tap() {
+  restart if running
+
+  await sleep(150ms)
+}
 
 pub fn set_spin(percent: Int) { @spin = percent.clamp(0, 100) }
 
@@ -26,8 +55,11 @@ pub action reheat() {
   await sleep(3s)
 }
 
-pub fn hands() -> Hands {
+pub fn hands(camera: Camera2d) -> Hands {
   Hands {
+    tool: @tool,
+    aim: @pointer.map(uv => camera.top_left + uv * camera.size),
+    is_pressing: @is_pointer_down or tap.running,
     spin: F32(@spin) / 100,
     tilt: F32(@tilt) / 100,
     is_blowing: @is_blow_held or puff.running,

@@ -6,6 +6,7 @@ import shading { transparent }
 import ../world { World }
 import ./cut_face
 import ./film
+import ./hand_tools
 import ./light { Lighting }
 import ./pipe { Pipe }
 import ./room
@@ -33,4 +34,5 @@ fn draw_bench(edit pass: g.RenderPass, world: World, lighting: Lighting) {
     (pixel, pipe) => pipe.color_at(pixel.position_2d(), lighting),
   )
   cut_face.draw(edit pass, edges)
+  hand_tools.draw(edit pass, bench, edges, lighting)
 }
