@@ -57,6 +57,7 @@ view Page() {
       on.pointerdown={visitor.press(event)}
       on.pointermove={visitor.point(event)}
       on.pointerup={visitor.release()}
+      on.pointerleave={visitor.leave()}
       on.pointercancel={visitor.release()}
     ></canvas>
     if @has_gpu == false {

@@ -129,6 +129,17 @@ test "each tool is drawn where it meets the glass" {
   expect bar.g > bar.r + 40
 }
 
+test "a band of color goes all the way round the bubble" {
+  set_time_limit(120s)
+  tab = open_studio()
+  blow_for(tab, 2s)
+  use_tool(tab, "Cobalt", vec2(-4, -6), 1s)
+  let_pass(tab, 8s)
+  look(tab)
+  (band, beside) = (color_at(tab, vec2(-4, 5)), color_at(tab, vec2(0, 3)))
+  expect band.b > band.r + 20 and beside.r > beside.b + 20
+}
+
 test "a browser without WebGPU is told what it needs" {
   tab = open_tab("/")
   wait(100ms)

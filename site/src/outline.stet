@@ -70,3 +70,20 @@ pub fn Edge.way_to(self, point: Vec2) -> Vec2 {
 
 // How far a point is from the glass here, which is 0 inside the wall.
 pub fn Edge.gap_to(self, point: Vec2) -> F32 { max(@way_to(point).length() - @thickness / 2, 0) }
+
+// How an outline is set into the picture. `lean` tips its far end toward the viewer. `wholeness` is
+// 0 for a cross-section and 1 for the whole piece, and `backlight` is 1 in front of the window.
+pub data Placement {
+  at: Vec2 = Vec2.zero(),
+  angle: F32 = 0.0,
+  scale: F32 = 1.0,
+  lean: F32 = 0.0,
+  wholeness: F32 = 0.0,
+  backlight: F32 = 0.0,
+}
+
+// Where a point of the outline appears, if it lies this far behind the cross-section.
+pub fn Placement.place(self, point: Vec2, behind: F32 = 0) -> Vec2 {
+  leaned = Vec2 { x: point.x * @lean.cos() + behind * @lean.sin(), y: point.y }
+  @at + leaned.rotate(direction(@angle)) * @scale
+}

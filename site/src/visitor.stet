@@ -8,6 +8,7 @@ var tool = Tool.torch
 // This runs from (0, 0) to (1, 1) across the window.
 var pointer: Vec2? = none
 var is_pointer_down = false
+var has_left = false
 
 // The spin and the tilt are percentages.
 var spin = 20
@@ -17,6 +18,7 @@ var is_blow_held = false
 pub fn pick_up(chosen: Tool) { @tool = chosen }
 
 pub fn point(event: PointerEvent) {
+  @has_left = false
   @pointer = vec2(F32(event.x / max(event.width, 1.0)), F32(event.y / max(event.height, 1.0)))
 }
 
@@ -25,6 +27,8 @@ pub fn press(event: PointerEvent) {
   @is_pointer_down = true
   tap()
 }
+
+pub fn leave() { @has_left = true }
 
 pub fn release() { @is_pointer_down = false }
 
@@ -56,9 +60,11 @@ pub action reheat() {
 }
 
 pub fn hands(camera: Camera2d) -> Hands {
+  // A finger leaves as soon as it's lifted, but its tap still needs somewhere to land.
+  seen = if @has_left and not tap.running { none } else { @pointer }
   Hands {
     tool: @tool,
-    aim: @pointer.map(uv => camera.top_left + uv * camera.size),
+    aim: seen.map(uv => camera.top_left + uv * camera.size),
     is_pressing: @is_pointer_down or tap.running,
     spin: F32(@spin) / 100,
     tilt: F32(@tilt) / 100,

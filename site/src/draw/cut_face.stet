@@ -41,16 +41,19 @@ pub fn draw(edit pass: g.RenderPass, edges: [Edge]) {
 }
 
 fn Spot.color(self) -> Rgb {
-  tint = @stain.dye.map(amount => exp(-amount))
-  coloring = saturate((@stain.dye.r + @stain.dye.g + @stain.dye.b) / 4)
+  // Color is rolled on from outside, so in a thick wall it's a casing over a clear core.
+  dye = @stain.dye * smoothstep(1.3, 0.5, (1 - @depth) * @thickness / 2)
+  tint = dye.map(amount => exp(-amount))
+  coloring = saturate((dye.r + dye.g + dye.b) / 4)
   from_face = (1 - abs(@depth)) * @thickness / 2
+  skin = smoothstep(0.2, 0.04, from_face)
 
   // A thick wall is brightest in its middle, and a faint line shows where its cells meet.
-  core = 75 * (1 - exp(-from_face)) - 35
+  fire = glow(@degrees - 50 + 190 * (1 - exp(-from_face * 0.6)) + 100 * skin)
   seam = mix(1, 0.88, smoothstep(0.7, 1, abs(@along)))
-  fire = glow(@degrees + core + 60 * smoothstep(0.14, 0.04, from_face))
-  cold = rgb(0.55, 0.85, 0.8).mix(white, max(coloring, @stain.lace)) * tint
-    * mix(0.75, 0.25, smoothstep(0.04, 0.25, from_face))
-  (fire * white.mix(tint, 0.8) + cold * mix(smoothstep(850, 500, @degrees), 1, coloring * 0.7))
-    * seam
+  cold = rgb(0.3, 0.7, 0.65).mix(white, max(coloring, @stain.lace)) * tint * mix(0.25, 0.9, skin)
+  (
+    fire * white.mix(tint, 0.95)
+      + cold * mix(smoothstep(780, 480, @degrees), 1 + fire.r * 0.4, coloring)
+  ) * seam
 }

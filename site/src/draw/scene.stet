@@ -4,6 +4,7 @@ import gpu
 import graphics as g
 import shading { transparent }
 import ../world { World }
+import ./body
 import ./cut_face
 import ./film
 import ./hand_tools
@@ -33,6 +34,7 @@ fn draw_bench(edit pass: g.RenderPass, world: World, lighting: Lighting) {
     pipe => pipe.quad(),
     (pixel, pipe) => pipe.color_at(pixel.position_2d(), lighting),
   )
+  body.draw(edit pass, edges, bench.pose().turn)
   cut_face.draw(edit pass, edges)
   hand_tools.draw(edit pass, bench, edges, lighting)
 }
