@@ -23,16 +23,16 @@ pub data Surface {
 // The share of each color of light that gets through. More glass in the way gives a deeper tint.
 pub fn Surface.tint(self) -> Rgb {
   rim = mix(0.45, 0.98, smoothstep(0, 0.4, @facing()))
-  @passed(@depth() * 0.42) * (rim * (1 - 0.42 * @threads()))
+  passed(@mottled_dye() + iron, @depth() * 0.42) * (rim * (1 - 0.42 * @threads()))
 }
 
 // The light that the glass gives off, scatters and reflects.
 pub fn Surface.shine(self, backlight: F32) -> Rgb {
-  (hue, heat) = (@passed(0.85), glow(@degrees + 110 * @cords()))
-  coloring = max(hue.r, max(hue.g, hue.b)) - min(hue.r, min(hue.g, hue.b))
-  density = 1 - exp(-@depth().powi(2) * 0.16)
-  fire = heat * white.mix(hue, saturate(coloring * 1.3)) * (density * 0.55)
-  scattered = hue * (coloring * density * (1 + heat.r * 0.5) * mix(1.5, 0.3, backlight) + 0.004)
+  (hue, heat) = (passed(@mottled_dye(), 0.85), glow(@degrees - 30 + 130 * @cords()))
+  pure_hue = hue - min(hue.r, min(hue.g, hue.b))
+  density = 1 - exp(-@depth().powi(2) * 0.4)
+  fire = heat * hue * (density * 0.32)
+  scattered = pure_hue * (density * (1 + heat.r * 0.3) * mix(0.75, 0.2, backlight))
   lace = (white.mix(hue, 0.3) * 0.22 + heat * 0.2) * @threads()
   fire + scattered + lace + @reflection()
 }
@@ -42,9 +42,10 @@ fn Surface.facing(self) -> F32 { abs(@normal.normalize_or_zero().z) }
 // How much glass a ray goes through. The square root lets a lump and a thin bubble both show color.
 fn Surface.depth(self) -> F32 { sqrt(max(@thickness, 0) / (0.15 + 0.85 * @facing())) }
 
-fn Surface.passed(self, depth: F32) -> Rgb {
-  mottling = 0.6 + 0.8 * noise(vec2(@grain * 0.045, @seamless() * 8 + @grain * 0.02))
-  (@stain.dye * mottling + iron).map(amount => exp(-max(amount, 0) * depth))
+fn passed(dye: Rgb, depth: F32) -> Rgb { dye.map(amount => exp(-max(amount, 0) * depth)) }
+
+fn Surface.mottled_dye(self) -> Rgb {
+  @stain.dye * (0.6 + 0.8 * noise(vec2(@grain * 0.045, @seamless() * 8 + @grain * 0.02)))
 }
 
 // This goes up and back down once around the piece, so noise that's drawn by it has no seam.
