@@ -53,6 +53,10 @@ fn use_tool(tab: BrowserTab, tool: Str, at: Vec2, time: Duration) {
   tab.pointer_up()
 }
 
+fn grams(figure: Str) -> Int {
+  figure.replace(",", "").replace(" g", "").to_int() else panic("not a weight")
+}
+
 fn is_molten(color: TestColor) -> Bool { color.r > 220 and color.b < 130 }
 
 fn is_dark(color: TestColor) -> Bool { color.r < 130 and color.g < 90 and color.b < 90 }
@@ -138,6 +142,19 @@ test "a band of color goes all the way round the bubble" {
   look(tab)
   (band, beside) = (color_at(tab, vec2(-4, 5)), color_at(tab, vec2(0, 3)))
   expect band.b > band.r + 20 and beside.r > beside.b + 20
+}
+
+test "a cut opens the hollow and drops an offcut, and the weights still add up" {
+  set_time_limit(120s)
+  tab = open_studio()
+  use_tool(tab, "Cut", vec2(-5, 2), 0s)
+  let_pass(tab, 2s)
+  look(tab)
+  expect is_dark(color_at(tab, vec2(-1, 2))) and is_molten(color_at(tab, vec2(11, 19.5)))
+
+  [_, _, hollow, gathered, in_piece, in_offcuts] = tab.texts(css("dd")) else panic("six figures")
+  expect hollow == "open" and 700 < grams(in_offcuts) < 1000
+  expect grams(in_piece) + grams(in_offcuts) == grams(gathered)
 }
 
 test "a browser without WebGPU is told what it needs" {

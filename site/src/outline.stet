@@ -1,5 +1,6 @@
 // Where a piece's wall is in the room, once it has drooped. The tools and the pictures both go by
 // this, so what's seen is what's touched.
+import math { pi }
 import shading { Vec2, direction }
 import ./glass/cell { Cell, Stain }
 import ./glass/heat
@@ -86,4 +87,26 @@ pub data Placement {
 pub fn Placement.place(self, point: Vec2, behind: F32 = 0) -> Vec2 {
   leaned = Vec2 { x: point.x * @lean.cos() + behind * @lean.sin(), y: point.y }
   @at + leaned.rotate(direction(@angle)) * @scale
+}
+
+// `around` goes from 0 to pi behind the cross-section, and on to tau in front of it.
+pub fn Placement.place_around(self, edge: Edge, around: F32, depth: F32) -> Vec2 {
+  (one_side, other_side) = (edge.place(1, depth), edge.place(-1, depth))
+  behind = (one_side - other_side).length() / 2 * around.sin()
+  @place(other_side.mix(one_side, (1 + around.cos()) / 2), behind)
+}
+
+pub data Bounds { top_left: Vec2, bottom_right: Vec2 }
+
+// The box around an outline, once it's been placed.
+pub fn bounds(edges: [Edge], placement: Placement) -> Bounds {
+  var top_left = placement.place(edges[0].center), bottom_right = top_left
+  for edge in edges {
+    for quarter in 0..4 {
+      at = placement.place_around(edge, F32(quarter) * pi / 2, 1)
+      (top_left, bottom_right) = (top_left.min(at), bottom_right.max(at))
+    }
+  }
+
+  Bounds { top_left, bottom_right }
 }

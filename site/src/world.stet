@@ -2,10 +2,18 @@
 import shading { Camera2d }
 import ./bench { Bench, Hands }
 import ./glass/gather { gather }
+import ./scraps { Scrap }
+import ./sparks { Sparks }
 import ./stage
 
 // `aspect` is the window's width over its height.
-pub type World { pub readonly bench: Bench, aspect: F32 = 1.6, time: F64 = 0.0 }
+pub type World {
+  pub readonly bench: Bench,
+  pub readonly scraps: List<Scrap> = [],
+  pub readonly sparks: Sparks = Sparks(),
+  aspect: F32 = 1.6,
+  time: F64 = 0.0,
+}
 
 pub fn World.new() -> World { World { bench: Bench(gather()) } }
 
@@ -19,4 +27,27 @@ pub fn World.clock(self) -> F32 { F32(@time.floor_mod(3600.0)) }
 pub fn World.step(edit self, hands: Hands, seconds: F32) {
   @time += seconds
   @bench.step(hands, seconds)
+  @drop_new_offcuts()
+  for edit scrap in @scraps { scrap.step(seconds) }
+  @kindle_sparks(seconds)
+  @sparks.step(seconds)
+}
+
+fn World.drop_new_offcuts(edit self) {
+  for k in @scraps.size..@bench.piece.offcuts.size {
+    lip = @bench.edges()[@bench.piece.cells.size]
+    @scraps.push(Scrap(@bench.piece.offcuts[k], lip, @bench.pose().turn))
+    @sparks.throw(25, lip.place(1), 35)
+    @sparks.throw(25, lip.place(-1), 35)
+  }
+}
+
+fn World.kindle_sparks(edit self, seconds: F32) {
+  embers = (5 + 40 * @bench.reheating()) * seconds
+  @sparks.throw(embers, stage.furnace_at, 8, spread: stage.furnace_radius - 1)
+
+  hands = @bench.hands
+  if hands.tool != :torch or not hands.is_pressing { return }
+  aim = hands.aim else return
+  if @bench.edges().any(edge => edge.gap_to(aim) < 3) { @sparks.throw(40 * seconds, aim, 28) }
 }

@@ -12,12 +12,7 @@ const ribbon_steps = 40
 data Ribbon { near: Edge, far: Edge, depth: F32 }
 
 // `turn` is how far the piece has turned about its axis.
-pub fn draw(
-  edit pass: g.RenderPass,
-  edges: [Edge],
-  turn: F32,
-  placement: Placement = Placement {},
-) {
+pub fn draw(edit pass: g.RenderPass, edges: [Edge], turn: F32, placement: Placement) {
   var list = List<Ribbon>()
   for k in 1..edges.size {
     list.push(Ribbon { near: edges[k - 1], far: edges[k], depth: 1 })
@@ -51,7 +46,7 @@ fn draw_ribbons(
       around = F32(corner / 2) / F32(ribbon_steps) * pi * (1 + placement.wholeness)
       Edge { thickness, degrees, stain, grain, .. } = edge
       normal = normal_at(edge, around, placement) * ribbon.depth
-      at = place_at(edge, around, ribbon.depth, placement)
+      at = placement.place_around(edge, around, ribbon.depth)
       (
         camera.project(at),
         Surface { normal, around: around + turn, grain, thickness, degrees, stain },
@@ -59,13 +54,6 @@ fn draw_ribbons(
     },
     (_, surface, _) => g.Output { color: shade(surface).opaque() },
   )
-}
-
-// `around` goes from 0 to pi behind the cross-section, and on to tau in front of it.
-fn place_at(edge: Edge, around: F32, depth: F32, placement: Placement) -> Vec2 {
-  (one_side, other_side) = (edge.place(1, depth), edge.place(-1, depth))
-  behind = (one_side - other_side).length() / 2 * sin(around)
-  placement.place(other_side.mix(one_side, (1 + cos(around)) / 2), behind)
 }
 
 fn normal_at(edge: Edge, around: F32, placement: Placement) -> Vec3 {

@@ -3,7 +3,7 @@ import gpu
 import graphics as g
 import shading { Rgb, abs, exp, mix, rgb, saturate, smoothstep, white }
 import ../glass/cell { Stain }
-import ../outline { Edge }
+import ../outline { Edge, Placement }
 import ./light { glow }
 
 data Patch { near: Edge, far: Edge, side: F32 }
@@ -11,7 +11,7 @@ data Patch { near: Edge, far: Edge, side: F32 }
 // `depth` runs from -1 to 1 through the wall, and `along` from -1 to 1 along the cell.
 data Spot { depth: F32, along: F32, thickness: F32, degrees: F32, stain: Stain }
 
-pub fn draw(edit pass: g.RenderPass, edges: [Edge]) {
+pub fn draw(edit pass: g.RenderPass, edges: [Edge], placement: Placement) {
   var list = List<Patch>()
   for k in 1..edges.size {
     list.push(Patch { near: edges[k - 1], far: edges[k], side: 1 })
@@ -34,9 +34,9 @@ pub fn draw(edit pass: g.RenderPass, edges: [Edge]) {
         patch.side,
         depth * max(1, 0.16 / thickness),
       )
-      (camera.project(at), Spot { depth, along, thickness, degrees, stain })
+      (camera.project(placement.place(at)), Spot { depth, along, thickness, degrees, stain })
     },
-    (_, spot, _) => g.Output { color: spot.color().opaque() },
+    (_, spot, _) => g.Output { color: spot.color().with_alpha(1 - placement.wholeness) },
   )
 }
 

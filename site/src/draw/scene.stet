@@ -2,13 +2,15 @@
 import browser
 import gpu
 import graphics as g
-import shading { transparent }
+import shading { Quad, smoothstep, transparent }
+import ../outline { Edge, Placement }
+import ../sparks { Spark }
 import ../world { World }
 import ./body
 import ./cut_face
 import ./film
 import ./hand_tools
-import ./light { Lighting }
+import ./light { Lighting, glow }
 import ./pipe { Pipe }
 import ./room
 
@@ -20,7 +22,9 @@ pub fn draw(world: World, canvas: HTMLCanvasElement) {
   scene = frame.render_to_texture(frame.width, frame.height, transparent, (edit pass) => {
     pass.camera = camera
     pass.fill(spot => room.color_at(spot.position_2d(), lighting))
+    for scrap in world.scraps { draw_glass(edit pass, scrap.edges, 0, scrap.placement) }
     draw_bench(edit pass, world, lighting)
+    draw_sparks(edit pass, world.sparks.alight)
   })
 
   film.develop(frame, scene)
@@ -34,7 +38,21 @@ fn draw_bench(edit pass: g.RenderPass, world: World, lighting: Lighting) {
     pipe => pipe.quad(),
     (pixel, pipe) => pipe.color_at(pixel.position_2d(), lighting),
   )
-  body.draw(edit pass, edges, bench.pose().turn)
-  cut_face.draw(edit pass, edges)
+  draw_glass(edit pass, edges, bench.pose().turn, Placement {})
   hand_tools.draw(edit pass, bench, edges, lighting)
+}
+
+fn draw_glass(edit pass: g.RenderPass, edges: [Edge], turn: F32, placement: Placement) {
+  body.draw(edit pass, edges, turn, placement)
+  if placement.wholeness < 1 { cut_face.draw(edit pass, edges, placement) }
+}
+
+fn draw_sparks(edit pass: g.RenderPass, sparks: [Spark]) {
+  pass.draw_quads(
+    gpu.Buffer.of(sparks),
+    :add,
+    spark => Quad.stroke(spark.at - spark.velocity * 0.04, spark.at, 0.13),
+    (pixel, spark) => glow(700 + 750 * spark.life)
+      .with_alpha(smoothstep(0.5, 0.1, (pixel.uv - 0.5).length())),
+  )
 }
