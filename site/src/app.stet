@@ -48,6 +48,16 @@ task play {
   }
 }
 
+fn finish() {
+  @studio.finish()
+  visitor.steady_pipe()
+}
+
+fn start_over() {
+  @studio.gather_afresh()
+  visitor.steady_pipe()
+}
+
 view Page() {
   <main class="dark">
     <canvas
@@ -68,7 +78,7 @@ view Page() {
         <Readout figures={Figures.of(@studio.bench.piece)}/>
       </div>
       <div class="dock">
-        <Controls hands={@studio.bench.hands}/>
+        <Controls hands={@studio.bench.hands} on.finish={finish()} on.start_over={start_over()}/>
       </div>
     }
   </main>

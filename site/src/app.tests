@@ -157,6 +157,21 @@ test "a cut opens the hollow and drops an offcut, and the weights still add up" 
   expect grams(in_piece) + grams(in_offcuts) == grams(gathered)
 }
 
+test "a shelved piece stands in the window in its own color, and a fresh gather follows it" {
+  set_time_limit(120s)
+  tab = open_studio()
+  use_tool(tab, "Emerald", vec2(-6, -3), 1s)
+  blow_for(tab, 3s)
+  tab.click("Shelve")
+  let_pass(tab, 7s)
+  look(tab)
+  (band, sky) = (color_at(tab, vec2(0, -23.5)), color_at(tab, vec2(8, -23.5)))
+  expect band.g > band.r + 80 and sky.r > 170 and sky.b > 170
+  beam = color_at(tab, vec2(0.5, -14))
+  expect beam.g > color_at(tab, vec2(8.5, -14)).g + 20
+  expect is_molten(color_at(tab, vec2(-6.5, -2)))
+}
+
 test "a browser without WebGPU is told what it needs" {
   tab = open_tab("/")
   wait(100ms)

@@ -26,6 +26,7 @@ pub data Hands {
 }
 
 // `spin`, `tilt`, `breath`, `effort` and `carried` each follow the hands smoothly, from 0 to 1.
+// `withdrawn` is 1 when the pipe has been drawn back out of sight, to gather more glass.
 pub type Bench {
   pub readonly piece: Piece,
   pub readonly hands: Hands = Hands {},
@@ -35,9 +36,10 @@ pub type Bench {
   tilt: F32 = 0.0,
   turn: F32 = 0.0,
   carried: F32 = 0.0,
+  withdrawn: F32,
 }
 
-pub fn Bench.new(take piece: Piece) -> Bench { Bench { piece } }
+pub fn Bench.new(take piece: Piece, withdrawn: F32 = 0) -> Bench { Bench { piece, withdrawn } }
 
 // How far the piece is on its way to the furnace, from 0 to 1.
 pub fn Bench.reheating(self) -> F32 { smoothstep(0, 1, @carried) }
@@ -48,7 +50,8 @@ pub fn Bench.pose(self) -> Pose {
   at_bench = vec2(-13 + 7 * sin(angle), 2 - 15 * sin(angle))
   at_furnace =
     stage.furnace_at - direction(angle) * (0.6 * @piece.cells.sum(cell => cell.shape.run))
-  Pose { at: at_bench.mix(at_furnace, @reheating()), angle, turn: @turn }
+  drawn_back = direction(angle) * (120 * @withdrawn.powi(3))
+  Pose { at: at_bench.mix(at_furnace, @reheating()) - drawn_back, angle, turn: @turn }
 }
 
 pub fn Bench.edges(self) -> List<Edge> { outline(@piece.cells, @pose()) }
@@ -56,6 +59,7 @@ pub fn Bench.edges(self) -> List<Edge> { outline(@piece.cells, @pose()) }
 pub fn Bench.step(edit self, hands: Hands, seconds: F32) {
   presses = @use_tool(hands, seconds)
   @follow(hands, seconds)
+  @withdrawn = saturate(@withdrawn - seconds)
   heat.cool(edit @piece, seconds)
   if @carried > 0.7 { @reheat(seconds) }
   breathe(edit @piece, hands.is_blowing, seconds)
@@ -65,6 +69,12 @@ pub fn Bench.step(edit self, hands: Hands, seconds: F32) {
   flow.flow(edit @piece, load, seconds)
   flow.redivide(edit @piece)
   flow.tear(edit @piece)
+}
+
+// This takes the place of `step` once the piece is off the pipe.
+pub fn Bench.withdraw(edit self, seconds: F32) {
+  @follow(Hands { tool: @hands.tool }, seconds)
+  @withdrawn = saturate(@withdrawn + seconds)
 }
 
 // Some tools do their work at once. The others press on the wall, and leave the rest to its flow.

@@ -6,7 +6,7 @@ import ./tools { Tool }
 import ./visitor
 
 // `hands` is what's being done to the piece now.
-pub view Controls(hands: Hands) {
+pub view Controls(hands: Hands, on.finish, on.start_over) {
   <div class="controls">
     <div role="group" aria-label="Tools">
       <ToolButton tool={:torch} label="Torch" icon={icons.flame} held={hands.tool}/>
@@ -16,6 +16,12 @@ pub view Controls(hands: Hands) {
     </div>
     <Swatches held={hands.tool}/>
     <PipeControls hands={hands}/>
+    <div role="group" aria-label="Piece">
+      <button class="ghost" on.click={on.finish()}><Icon name={icons.amphora}/>"Shelve"</button>
+      <button class="ghost" on.click={on.start_over()}>
+        <Icon name={icons.rotate_ccw}/>"Gather"
+      </button>
+    </div>
   </div>
 }
 

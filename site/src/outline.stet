@@ -83,6 +83,12 @@ pub data Placement {
   backlight: F32 = 0.0,
 }
 
+pub Placement is vector
+
+pub fn Placement.mix(self, other: Placement, share: F32) -> Placement {
+  self + (other - self) * share
+}
+
 // Where a point of the outline appears, if it lies this far behind the cross-section.
 pub fn Placement.place(self, point: Vec2, behind: F32 = 0) -> Vec2 {
   leaned = Vec2 { x: point.x * @lean.cos() + behind * @lean.sin(), y: point.y }

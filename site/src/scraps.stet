@@ -37,6 +37,8 @@ pub fn Scrap.step(edit self, seconds: F32) {
   }
 }
 
+pub fn Scrap.sweep_away(edit self, seconds: F32) { @placement.at.x -= 45 * seconds }
+
 // A long one can't stand on end, and lies down instead.
 fn Scrap.resting_angle(self) -> F32 {
   widest = @edges.map(edge => edge.radius).max() else 0

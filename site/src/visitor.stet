@@ -43,6 +43,12 @@ pub fn set_spin(percent: Int) { @spin = percent.clamp(0, 100) }
 
 pub fn set_tilt(percent: Int) { @tilt = percent.clamp(0, 100) }
 
+// A fresh gather would be flung off a pipe that was still spinning out a plate.
+pub fn steady_pipe() {
+  (@spin, @tilt) = (20, 0)
+  reheat.stop()
+}
+
 // Blowing lasts as long as its button is held, and even the quickest press gives a whole puff.
 pub fn keep_blowing(is_held: Bool) { @is_blow_held = is_held }
 

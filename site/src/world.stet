@@ -3,6 +3,7 @@ import shading { Camera2d }
 import ./bench { Bench, Hands }
 import ./glass/gather { gather }
 import ./scraps { Scrap }
+import ./shelf { Shelf, Vessel }
 import ./sparks { Sparks }
 import ./stage
 
@@ -11,6 +12,8 @@ pub type World {
   pub readonly bench: Bench,
   pub readonly scraps: List<Scrap> = [],
   pub readonly sparks: Sparks = Sparks(),
+  pub readonly shelf: Shelf = Shelf(),
+  pub readonly is_between_pieces: Bool = false,
   aspect: F32 = 1.6,
   time: F64 = 0.0,
 }
@@ -26,11 +29,32 @@ pub fn World.clock(self) -> F32 { F32(@time.floor_mod(3600.0)) }
 
 pub fn World.step(edit self, hands: Hands, seconds: F32) {
   @time += seconds
-  @bench.step(hands, seconds)
+  if @is_between_pieces { @change_over(seconds) } else { @bench.step(hands, seconds) }
+  @shelf.step(@camera(), seconds)
   @drop_new_offcuts()
   for edit scrap in @scraps { scrap.step(seconds) }
   @kindle_sparks(seconds)
   @sparks.step(seconds)
+}
+
+// Takes the piece off the pipe, for the shelf.
+pub fn World.finish(edit self) {
+  if @is_between_pieces { return }
+  @shelf.add(Vessel(@bench.piece, @bench.pose(), :visitor))
+  @is_between_pieces = true
+}
+
+pub fn World.gather_afresh(edit self) {
+  @bench = Bench(gather(), withdrawn: 1)
+  @scraps.clear()
+  @is_between_pieces = false
+}
+
+// While a finished piece is on show, the floor is swept and the pipe goes for more glass.
+fn World.change_over(edit self, seconds: F32) {
+  @bench.withdraw(seconds)
+  for edit scrap in @scraps { scrap.sweep_away(seconds) }
+  if @shelf.on_show() is none { @gather_afresh() }
 }
 
 fn World.drop_new_offcuts(edit self) {

@@ -1,14 +1,16 @@
 // The studio behind the glass: a brick wall, a stone floor, and the furnace's round mouth.
 import math { tau }
 import shading { Rgb, Vec2, abs, direction, floor, fract, mix, noise, rgb, smoothstep, vec2 }
-import ../stage { floor_y, furnace_at, furnace_radius }
+import ../stage { floor_y, furnace_at, furnace_radius, shelf_y }
 import ./light { Lighting, glow }
+import ./window
 
 // The wall meets the floor a little behind where things land on it.
 const skirting_y: F32 = floor_y - 3
 
 pub fn color_at(at: Vec2, lighting: Lighting) -> Rgb {
   if at.y > skirting_y { return stone(at, lighting) }
+  if at.y < shelf_y + window.board_thickness { return window.color_at(at, lighting) }
 
   from_mouth = (at - furnace_at).length() - furnace_radius
   shade = smoothstep(2, 6.5, from_mouth) * mix(0.45, 1, smoothstep(0, 4, skirting_y - at.y))

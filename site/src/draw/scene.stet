@@ -13,15 +13,26 @@ import ./hand_tools
 import ./light { Lighting, glow }
 import ./pipe { Pipe }
 import ./room
+import ./window { draw_settings }
 
 pub fn draw(world: World, canvas: HTMLCanvasElement) {
   var frame = g.Frame.new(canvas)
   camera = world.camera()
   pixel = camera.size.y / F32(frame.height)
-  lighting = Lighting(world.bench.edges(), world.clock(), pixel, world.bench.reheating())
+  lighting = Lighting(
+    world.shelf.on_show()?.edges else world.bench.edges(),
+    world.clock(),
+    pixel,
+    world.bench.reheating(),
+  )
   scene = frame.render_to_texture(frame.width, frame.height, transparent, (edit pass) => {
     pass.camera = camera
     pass.fill(spot => room.color_at(spot.position_2d(), lighting))
+    for vessel in world.shelf.vessels {
+      draw_glass(edit pass, vessel.edges, vessel.turn, vessel.placement)
+    }
+
+    draw_settings(edit pass, world.shelf.vessels, lighting)
     for scrap in world.scraps { draw_glass(edit pass, scrap.edges, 0, scrap.placement) }
     draw_bench(edit pass, world, lighting)
     draw_sparks(edit pass, world.sparks.alight)
@@ -38,6 +49,7 @@ fn draw_bench(edit pass: g.RenderPass, world: World, lighting: Lighting) {
     pipe => pipe.quad(),
     (pixel, pipe) => pipe.color_at(pixel.position_2d(), lighting),
   )
+  if world.is_between_pieces { return }
   draw_glass(edit pass, edges, bench.pose().turn, Placement {})
   hand_tools.draw(edit pass, bench, edges, lighting)
 }

@@ -1,0 +1,109 @@
+// Finished pieces. Each is held up to cool, and then takes its place on the shelf in the window.
+import math { pi, tau }
+import shading { Camera2d, Vec2, mix, modulo, vec2 }
+import ./glass/heat
+import ./glass/piece { Piece }
+import ./glass/wall
+import ./outline { Edge, Placement, Pose, bounds, outline }
+import ./stage
+
+pub const showing_seconds: F32 = 3.5
+
+// A sealed piece stands on its tip, with its mouth where the pipe was. An open one stands the other
+// way up, and a plate is propped up to show its face.
+pub table Form | angle: F32 | lean: F32 {
+  flask        | pi / 2     | -0.2
+  bottle       | pi / 2     | -0.2
+  vase         | -pi / 2    | 0.25
+  bowl         | -pi / 2    | 0.35
+  plate        | -pi / 2    | 1.3
+}
+
+pub fn Form.of(piece: Piece) -> Form {
+  rings = wall.measure(piece.cells)
+  slenderness = wall.reach(rings) / (2 * wall.widest(rings))
+  if piece.is_sealed() {
+    return if slenderness > 1.3 { :bottle } else { :flask }
+  }
+
+  if slenderness > 0.85 { :vase } else if slenderness > 0.33 { :bowl } else { :plate }
+}
+
+pub type Maker = visitor | gaffer
+
+pub type Vessel {
+  pub readonly form: Form,
+  pub readonly maker: Maker,
+  pub readonly edges: List<Edge>,
+  pub readonly placement: Placement,
+  pub readonly turn: F32,
+  age: F32 = 0.0,
+}
+
+// The piece as it comes off a pipe that's in this pose.
+pub fn Vessel.new(piece: Piece, pose: Pose, maker: Maker) -> Vessel {
+  Vessel {
+    form: Form.of(piece),
+    maker,
+    edges: outline(piece.cells, Pose { at: Vec2.zero(), turn: pose.turn }),
+    placement: Placement { at: pose.at, angle: pose.angle },
+    turn: pose.turn,
+  }
+}
+
+pub fn Vessel.is_on_show(self) -> Bool { @age < showing_seconds }
+
+// Stands the piece upright on `foot`, as large as will fit in `room`.
+fn Vessel.standing(self, foot: Vec2, room: Vec2, largest: F32) -> Placement {
+  upright = Placement { angle: @form.angle, lean: @form.lean, wholeness: 1 }
+  box = bounds(@edges, upright)
+  size = box.bottom_right - box.top_left
+  scale = min(largest, min(room.x / size.x, room.y / size.y))
+  Placement { ..upright, at: foot - (box.bottom_right - vec2(size.x / 2, 0)) * scale, scale }
+}
+
+fn Vessel.step(edit self, slot: stage.Slot, seconds: F32) {
+  @age += seconds
+  @turn = modulo(@turn + 0.25 * seconds, tau)
+  share = 1 - (-3 * seconds).exp()
+  for edit edge in @edges {
+    edge.degrees = mix(edge.degrees, heat.room_degrees, 1 - (-0.4 * seconds).exp())
+  }
+
+  goal = if @is_on_show() {
+    @standing(vec2(0, 15), vec2(44, 28), 1.2)
+  } else {
+    Placement { ..@standing(slot.foot, slot.room, 0.6), backlight: 1 }
+  }
+
+  @placement = @placement.mix(goal, share)
+}
+
+// The newest piece is the last.
+pub type Shelf { pub readonly vessels: List<Vessel> }
+  claim @vessels.size <= stage.slot_count
+
+pub fn Shelf.new() -> Shelf { Shelf { vessels: [] } }
+
+// A full shelf gives up the gaffer's oldest piece. The visitor's can fill all the slots but one, so
+// there always is such a piece, and only the visitor's own work can push theirs off.
+pub fn Shelf.add(edit self, take vessel: Vessel) {
+  visitors = @vessels.count(other => other.maker == :visitor)
+  is_visitors_limit = vessel.maker == :visitor and visitors == stage.slot_count - 1
+  if is_visitors_limit or @vessels.size == stage.slot_count {
+    loser: Maker = if is_visitors_limit { :visitor } else { :gaffer }
+    _ = @vessels.remove(
+      @vessels.find_where(other => other.maker == loser) else panic("nothing to give up")
+    )
+  }
+
+  @vessels.push(vessel)
+}
+
+pub fn Shelf.on_show(self) -> read Vessel? { @vessels.last_where(vessel => vessel.is_on_show()) }
+
+pub fn Shelf.step(edit self, camera: Camera2d, seconds: F32) {
+  for k in 0..@vessels.size {
+    @vessels[k].step(stage.slot(k, @vessels.size, camera), seconds)
+  }
+}

@@ -1,0 +1,42 @@
+import ./glass/samples { even_globe }
+
+fn globe_cut_at(keep: Size) -> Piece {
+  var piece = even_globe(1000)
+  piece.cut(keep)
+  piece
+}
+
+// The turn serves to tell one piece from another.
+fn numbered(number: Int, maker: Maker) -> Vessel {
+  Vessel(even_globe(1000), Pose { at: Vec2.zero(), turn: F32(number) }, maker)
+}
+
+test "a piece is named for its shape" {
+  expect Form.of(even_globe(1000)) == :flask
+  expect [27, 15, 7].map(keep => Form.of(globe_cut_at(keep))) == [:vase, :bowl, :plate]
+}
+
+test "the gaffer never pushes a visitor's piece off the shelf" {
+  var shelf = Shelf()
+  for k in 0..9 { shelf.add(numbered(k, :visitor)) }
+  for k in 9..12 { shelf.add(numbered(k, :gaffer)) }
+  expect shelf.vessels.map(vessel => vessel.turn) == [2, 3, 4, 5, 6, 7, 8, 11]
+}
+
+test "pieces cool, and stand apart and in view whatever the window's shape" {
+  camera = stage.camera(each(0.45, 0.75, 1.0, 1.6, 2.4))
+  var shelf = Shelf()
+  for k in 0..8 { shelf.add(numbered(k, :gaffer)) }
+  for _ in 0..150 { shelf.step(camera, 0.1) }
+
+  expect shelf.vessels.all(vessel => vessel.edges.all(edge => edge.degrees < 30))
+  boxes = shelf.vessels.map(vessel => bounds(vessel.edges, vessel.placement))
+  for k, box in boxes {
+    expect box.top_left.x > camera.top_left.x and box.top_left.y > camera.top_left.y
+    expect box.bottom_right.x < -camera.top_left.x and box.bottom_right.y < stage.shelf_y
+    if k > 0 {
+      expect box.top_left.x > boxes[k - 1].bottom_right.x
+        or box.bottom_right.y < boxes[k - 1].top_left.y
+    }
+  }
+}
