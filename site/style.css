@@ -29,7 +29,7 @@ main { --cm: min(100dvh / 64, 100vw / 54); }
   font-variant-numeric: tabular-nums;
   white-space: nowrap;
 }
-.readout dt { color: #bfab9a; }
+.readout dt { color: #bfab9a; font-size: inherit; }
 .readout dd { width: 7em; margin: 0; }
 .readout .weight { width: 3.6em; text-align: right; }
 
@@ -42,9 +42,22 @@ main { --cm: min(100dvh / 64, 100vw / 54); }
   pointer-events: none;
 }
 
+.caption {
+  display: flex;
+  align-items: baseline;
+  gap: 0.8rem;
+  width: min(100% - 1rem, 54rem);
+  margin: 0;
+  color: #f6e9da;
+  text-shadow: 0 1px 4px black;
+}
+.caption span { flex: 1; font: italic 1.1rem var(--font-heading); }
+.caption button { pointer-events: auto; }
+
 .controls { display: flex; flex-wrap: wrap; justify-content: center; gap: 0.4rem; }
 .controls [role="group"] {
   display: flex;
+  flex: none;
   align-items: center;
   gap: 2px;
   padding: 4px;
@@ -60,9 +73,9 @@ main { --cm: min(100dvh / 64, 100vw / 54); }
   height: 3.1rem;
   padding: 0;
   font-size: 0.75rem;
-  touch-action: none;
 }
 .controls button svg { width: 20px; height: 20px; }
+.controls .primary { touch-action: none; }
 .controls button.working { box-shadow: 0 0 0 2px #ffd9a0, 0 0 16px #ff8c2a; }
 .controls button[aria-pressed="true"] { color: #ffd9a0; background: #ffffff26; }
 
@@ -75,3 +88,32 @@ main { --cm: min(100dvh / 64, 100vw / 54); }
 .sliders input { width: 6.5rem; height: 1.5rem; min-height: 0; margin: 0; }
 
 .no-gpu { position: fixed; inset: 45% 1rem auto; text-align: center; }
+
+/* On a phone, the controls shrink to keep clear of the glass. */
+@media (max-width: 930px), (max-height: 600px) {
+  .placard { left: 0.75rem; }
+  .placard h1 { margin: 0; font-size: 1.1rem; }
+  .readout { font-size: 0.7rem; line-height: 1.3; }
+  .dock { bottom: 0.3rem; gap: 0.2rem; }
+  .caption span { font-size: 0.85rem; }
+  .caption button { font-size: 0.75rem; }
+  .controls { gap: 0.2rem; }
+  .controls [role="group"] { gap: 0; padding: 2px; }
+  .controls button { width: 2.5rem; min-width: 0; height: 2.5rem; min-height: 0; font-size: 0.65rem; }
+  .controls button svg { width: 16px; height: 16px; }
+  .controls .swatch { width: 1.5rem; }
+  .swatch span { height: 1.8rem; }
+  .sliders input { width: 4.5rem; height: 1.25rem; }
+}
+
+/* A tall window has room for the placard on the floor. */
+@media (max-aspect-ratio: 0.54) {
+  .placard { top: calc(50% + 23 * var(--cm)); right: 0.75rem; text-align: center; }
+  .readout { text-align: left; }
+}
+
+@media (max-height: 500px) {
+  .placard h1 { display: none; }
+  .dock { grid-template-columns: 100%; }
+  .controls { flex-wrap: nowrap; justify-content: start; max-width: 100%; overflow-x: auto; }
+}

@@ -44,16 +44,19 @@ task play {
       unspent -= step_seconds
     }
 
+    if @studio.gaffer is not none { visitor.steady_pipe() }
     scene.draw(@studio, canvas)
   }
 }
 
 fn finish() {
+  @studio.hand_to_visitor()
   @studio.finish()
   visitor.steady_pipe()
 }
 
 fn start_over() {
+  @studio.hand_to_visitor()
   @studio.gather_afresh()
   visitor.steady_pipe()
 }
@@ -64,7 +67,10 @@ view Page() {
       role="img"
       aria-label="Molten glass on a blowpipe, in cross-section, beside a furnace."
       on.mount={@screen = element}
-      on.pointerdown={visitor.press(event)}
+      on.pointerdown={
+        @studio.hand_to_visitor()
+        visitor.press(event)
+      }
       on.pointermove={visitor.point(event)}
       on.pointerup={visitor.release()}
       on.pointerleave={visitor.leave()}
@@ -78,7 +84,22 @@ view Page() {
         <Readout figures={Figures.of(@studio.bench.piece)}/>
       </div>
       <div class="dock">
-        <Controls hands={@studio.bench.hands} on.finish={finish()} on.start_over={start_over()}/>
+        <p class="caption">
+          <span role="status">{@studio.caption()}</span>
+          if @studio.gaffer is none {
+            <button class="link" on.click={@studio.hand_to_gaffer()}>"Watch the gaffer"</button>
+          } else {
+            <button class="link" on.click={start_over()}>"Try it yourself"</button>
+          }
+        </p>
+        <Controls
+          on.pointerdown={@studio.hand_to_visitor()}
+          on.click={@studio.hand_to_visitor()}
+          on.input={@studio.hand_to_visitor()}
+          hands={@studio.bench.hands}
+          on.finish={finish()}
+          on.start_over={start_over()}
+        />
       </div>
     }
   </main>

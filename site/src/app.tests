@@ -5,13 +5,19 @@ import ./stage
 with test_tabs
 
 // This window shows the studio at five pixels to the centimeter.
-fn open_studio() -> BrowserTab {
+fn open_to_watch() -> BrowserTab {
   tab = open_blank_tab()
   tab.add_gpu()
   tab.resize(512, 320)
   tab.visit("/")
   tab.set_frame_rate(10)
   tab.set_gpu_drawing(false)
+  tab
+}
+
+fn open_studio() -> BrowserTab {
+  tab = open_to_watch()
+  tab.click("Torch")
   tab
 }
 
@@ -93,17 +99,17 @@ test "tilting hangs the gather below the pipe, and reheating carries it to the f
   let_pass(tab, 2s)
   look(tab)
   expect is_molten(color_at(tab, vec2(0, -7))) and is_dark(color_at(tab, vec2(-6.5, 6)))
-  expect color_at(tab, stage.furnace_at + vec2(1, 3.5)).g < 170
+  expect color_at(tab, stage.furnace_at + vec2(1.8, 5)).g < 170
 
   tab.click("Reheat")
   let_pass(tab, 2s)
   look(tab)
   expect is_dark(color_at(tab, vec2(0, -7)))
-  expect color_at(tab, stage.furnace_at + vec2(1, 3.5)).g > 170
+  expect color_at(tab, stage.furnace_at + vec2(1.8, 5)).g > 170
 
   let_pass(tab, 2s)
   look(tab)
-  expect is_molten(color_at(tab, vec2(0, -6)))
+  expect is_molten(color_at(tab, vec2(0.5, -2)))
 }
 
 test "each tool is drawn where it meets the glass" {
@@ -165,11 +171,24 @@ test "a shelved piece stands in the window in its own color, and a fresh gather 
   tab.click("Shelve")
   let_pass(tab, 7s)
   look(tab)
-  (band, sky) = (color_at(tab, vec2(0, -23.5)), color_at(tab, vec2(8, -23.5)))
+  (band, sky) = (color_at(tab, vec2(40, -23.5)), color_at(tab, vec2(32, -23.5)))
   expect band.g > band.r + 80 and sky.r > 170 and sky.b > 170
-  beam = color_at(tab, vec2(0.5, -14))
-  expect beam.g > color_at(tab, vec2(8.5, -14)).g + 20
+  beam = color_at(tab, vec2(40.5, -14))
+  expect beam.g > color_at(tab, vec2(48.5, -14)).g + 20
   expect is_molten(color_at(tab, vec2(-6.5, -2)))
+}
+
+test "the gaffer is at work when the page opens, and hands over the pipe" {
+  set_time_limit(120s)
+  tab = open_to_watch()
+  let_pass(tab, 7s)
+  expect tab.is_visible("A plate begins as a bubble.")
+
+  tab.click("Try it yourself")
+  let_pass(tab, 1s)
+  expect tab.is_visible("Hold the torch to the glass, then blow. The hottest wall swells first.")
+  tab.click("Watch the gaffer")
+  expect tab.is_visible("A first puff opens up the hollow.")
 }
 
 test "a browser without WebGPU is told what it needs" {

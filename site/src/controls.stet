@@ -6,8 +6,8 @@ import ./tools { Tool }
 import ./visitor
 
 // `hands` is what's being done to the piece now.
-pub view Controls(hands: Hands, on.finish, on.start_over) {
-  <div class="controls">
+pub view Controls(hands: Hands, on.finish, on.start_over, ...div) {
+  <div class="controls" role="presentation" ...>
     <div role="group" aria-label="Tools">
       <ToolButton tool={:torch} label="Torch" icon={icons.flame} held={hands.tool}/>
       <ToolButton tool={:jacks} label="Pinch" icon={icons.fold_vertical} held={hands.tool}/>

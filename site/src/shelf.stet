@@ -1,13 +1,13 @@
 // Finished pieces. Each is held up to cool, and then takes its place on the shelf in the window.
 import math { pi, tau }
-import shading { Camera2d, Vec2, mix, modulo, vec2 }
+import shading { Camera2d, Vec2, mix, modulo, smoothstep, vec2 }
 import ./glass/heat
 import ./glass/piece { Piece }
 import ./glass/wall
 import ./outline { Edge, Placement, Pose, bounds, outline }
 import ./stage
 
-pub const showing_seconds: F32 = 3.5
+pub const showing_seconds: F32 = 4
 
 // A sealed piece stands on its tip, with its mouth where the pipe was. An open one stands the other
 // way up, and a plate is propped up to show its face.
@@ -53,6 +53,11 @@ pub fn Vessel.new(piece: Piece, pose: Pose, maker: Maker) -> Vessel {
 
 pub fn Vessel.is_on_show(self) -> Bool { @age < showing_seconds }
 
+// How brightly the lamp is lit behind a piece that's on show, from 0 to 1.
+pub fn Vessel.limelight(self) -> F32 {
+  smoothstep(0.3, 1.6, @age) * smoothstep(showing_seconds + 0.4, showing_seconds - 0.2, @age)
+}
+
 // Stands the piece upright on `foot`, as large as will fit in `room`.
 fn Vessel.standing(self, foot: Vec2, room: Vec2, largest: F32) -> Placement {
   upright = Placement { angle: @form.angle, lean: @form.lean, wholeness: 1 }
@@ -60,6 +65,12 @@ fn Vessel.standing(self, foot: Vec2, room: Vec2, largest: F32) -> Placement {
   size = box.bottom_right - box.top_left
   scale = min(largest, min(room.x / size.x, room.y / size.y))
   Placement { ..upright, at: foot - (box.bottom_right - vec2(size.x / 2, 0)) * scale, scale }
+}
+
+fn Vessel.held_up(self) -> Placement {
+  standing = @standing(stage.show_at, vec2(34, 28), 1.2)
+  height = stage.show_at.y - bounds(@edges, standing).top_left.y
+  Placement { ..standing, at: standing.at + vec2(0, height / 2) }
 }
 
 fn Vessel.step(edit self, slot: stage.Slot, seconds: F32) {
@@ -71,7 +82,7 @@ fn Vessel.step(edit self, slot: stage.Slot, seconds: F32) {
   }
 
   goal = if @is_on_show() {
-    @standing(vec2(0, 15), vec2(44, 28), 1.2)
+    Placement { ..@held_up(), backlight: 0.8 }
   } else {
     Placement { ..@standing(slot.foot, slot.room, 0.6), backlight: 1 }
   }

@@ -5,6 +5,9 @@ pub const floor_y: F32 = 21
 pub const furnace_at: Vec2 = vec2(36, 3)
 pub const furnace_radius: F32 = 9.5
 
+// A finished piece is held up here before it goes on the shelf.
+pub const show_at: Vec2 = vec2(0, 1.5)
+
 // The part of the studio that a window of this shape shows. A narrow one can't show the bench and
 // the furnace together, so it follows the piece as `reheating` goes from 0 to 1.
 pub fn camera(aspect: F32, reheating: F32 = 0) -> Camera2d {

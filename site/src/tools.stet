@@ -32,13 +32,16 @@ pub fn add_color(edit piece: Piece, color: Color, edge: Size, seconds: F32) {
   }
 }
 
-// The jacks squeeze a waist into the wall, and stop short of closing it.
+// The jacks squeeze a waist into the wall, and stop short of closing it. They also draw the glass
+// out a little on both sides, which makes a curve in place of a crease.
 pub fn jacks(rings: [Ring], edge: Size) -> List<Press> {
+  waist = rings[min(edge, rings.size - 1)]
+  eagerness = smoothstep(0.8, 3, waist.near.y - waist.thickness / 2)
   var presses = List<Press>()
   for k, distance in distances_from(rings, edge) {
-    bore = rings[k].far.y - rings[k].thickness / 2
-    firmness = 150 * rings[k].length * bell(distance / 0.9)
-    presses.push(Press.on_radius(k, -2.2 * smoothstep(0.8, 3, bore), firmness))
+    length = rings[k].length
+    presses.push(Press.on_radius(k, -2 * eagerness, 150 * length * bell(distance / 0.9)))
+    presses.push(Press.on_run(k, 0.25 * length * eagerness, 900 / length * bell(distance / 2)))
   }
 
   presses

@@ -1,24 +1,46 @@
 // Everything in the studio. It's all kept on the CPU, so it outlasts a lost GPU.
 import shading { Camera2d }
+import ./advice { advice }
 import ./bench { Bench, Hands }
+import ./gaffer { Gaffer, gather_for, make }
 import ./glass/gather { gather }
 import ./scraps { Scrap }
 import ./shelf { Shelf, Vessel }
 import ./sparks { Sparks }
 import ./stage
 
-// `aspect` is the window's width over its height.
+// The shelf begins with this many of the gaffer's pieces.
+const first_pieces = 5
+
+// The gaffer takes the pipe back if the visitor leaves it alone for this long.
+const patience_seconds: F32 = 90
+
+// `gaffer` is none while the visitor has the pipe, and `is_touched` says whether they've done
+// anything to this piece. `aspect` is the window's width over its height.
 pub type World {
   pub readonly bench: Bench,
   pub readonly scraps: List<Scrap> = [],
   pub readonly sparks: Sparks = Sparks(),
   pub readonly shelf: Shelf = Shelf(),
   pub readonly is_between_pieces: Bool = false,
+  pub readonly gaffer: Gaffer? = Gaffer(first_pieces),
+  recipe_number: Size = first_pieces,
+  is_touched: Bool = false,
+  idle_seconds: F32 = 0.0,
   aspect: F32 = 1.6,
   time: F64 = 0.0,
 }
 
-pub fn World.new() -> World { World { bench: Bench(gather()) } }
+pub fn World.new() -> World {
+  var world = World { bench: Bench(gather()) }
+  for number in 0..first_pieces {
+    // Long steps are a little rougher, but they let the page open sooner.
+    world.shelf.add(Vessel(make(number, 1.0 / 15.0), world.bench.pose(), :gaffer))
+  }
+
+  world.shelf.step(world.camera(), 60)
+  world
+}
 
 pub fn World.resize(edit self, aspect: F32) { @aspect = aspect }
 
@@ -27,9 +49,18 @@ pub fn World.camera(self) -> Camera2d { stage.camera(@aspect, @bench.reheating()
 // The time for flickers and ripples. It starts over each hour, before an F32 would get too coarse.
 pub fn World.clock(self) -> F32 { F32(@time.floor_mod(3600.0)) }
 
+pub fn World.caption(self) -> Text {
+  if @shelf.on_show() is some(vessel) {
+    return "The {vessel.form.name} cools, and goes on the shelf."
+  }
+
+  if @gaffer is some(gaffer) { gaffer.words() } else { advice(@bench.piece, @bench.hands) }
+}
+
+// `hands` are the visitor's, and count for nothing while the gaffer has the pipe.
 pub fn World.step(edit self, hands: Hands, seconds: F32) {
   @time += seconds
-  if @is_between_pieces { @change_over(seconds) } else { @bench.step(hands, seconds) }
+  if @is_between_pieces { @change_over(seconds) } else { @work(hands, seconds) }
   @shelf.step(@camera(), seconds)
   @drop_new_offcuts()
   for edit scrap in @scraps { scrap.step(seconds) }
@@ -37,15 +68,45 @@ pub fn World.step(edit self, hands: Hands, seconds: F32) {
   @sparks.step(seconds)
 }
 
+fn World.work(edit self, hands: Hands, seconds: F32) {
+  if edit @gaffer is some(gaffer) {
+    @bench.step(gaffer.work(@bench, seconds), seconds)
+    if gaffer.is_done() { @finish() }
+    return
+  }
+
+  @bench.step(hands, seconds)
+  @idle_seconds += seconds
+  if hands.is_pressing or hands.is_blowing { (@is_touched, @idle_seconds) = (true, 0) }
+  if @idle_seconds > patience_seconds { @hand_to_gaffer() }
+}
+
+// The visitor carries on with whatever is on the pipe.
+pub fn World.hand_to_visitor(edit self) { (@gaffer, @idle_seconds) = (none, 0) }
+
+// The gaffer shelves the visitor's work, if they've done any, and starts on a new piece.
+pub fn World.hand_to_gaffer(edit self) {
+  if @gaffer is not none { return }
+  if @is_touched { @finish() }
+  @gaffer = Gaffer(@recipe_number)
+  if not @is_between_pieces { @gather_afresh() }
+}
+
 // Takes the piece off the pipe, for the shelf.
 pub fn World.finish(edit self) {
   if @is_between_pieces { return }
-  @shelf.add(Vessel(@bench.piece, @bench.pose(), :visitor))
+  @shelf.add(Vessel(@bench.piece, @bench.pose(), if @gaffer is none { :visitor } else { :gaffer }))
   @is_between_pieces = true
 }
 
 pub fn World.gather_afresh(edit self) {
-  @bench = Bench(gather(), withdrawn: 1)
+  if @gaffer is not none {
+    @recipe_number += 1
+    @gaffer = Gaffer(@recipe_number)
+  }
+
+  @bench = Bench(gather_for(@recipe_number), withdrawn: 1)
+  @is_touched = false
   @scraps.clear()
   @is_between_pieces = false
 }

@@ -1,11 +1,17 @@
 import shading { vec2 }
 
+fn visited() -> World {
+  var world = World()
+  world.hand_to_visitor()
+  world
+}
+
 fn run(edit world: World, hands: Hands, seconds: Int) {
   for _ in 0..seconds * 30 { world.step(hands, 1.0 / 30.0) }
 }
 
 test "each offcut falls, and comes to rest on the floor" {
-  var world = World()
+  var world = visited()
   run(edit world, Hands { is_blowing: true }, 3)
   for aim in [vec2(3, 2), vec2(-2, 2)] {
     run(edit world, Hands { tool: :shears, aim, is_pressing: true }, 1)
@@ -14,4 +20,29 @@ test "each offcut falls, and comes to rest on the floor" {
 
   expect world.scraps.size == 2
   expect world.scraps.all(scrap => scrap.lowest().is_near(stage.floor_y, 0.2))
+}
+
+test "left alone, the gaffer fills the shelf and carries on" {
+  var world = World()
+  run(edit world, Hands {}, 130)
+  expect world.shelf.vessels.map(vessel => vessel.form.name).join(" ")
+    == "bottle bowl bottle vase plate bottle bowl bottle"
+}
+
+test "the gaffer shelves a piece that a visitor has walked away from" {
+  var world = visited()
+  run(edit world, Hands { is_blowing: true }, 2)
+  run(edit world, Hands {}, 89)
+  expect world.gaffer is none and world.shelf.vessels.size == 5
+  run(edit world, Hands {}, 2)
+  expect world.gaffer is not none and world.shelf.vessels[5].maker == :visitor
+}
+
+test "an untouched gather isn't shelved, and no piece is shelved twice" {
+  var world = visited()
+  world.hand_to_gaffer()
+  expect world.shelf.vessels.size == 5
+  world.finish()
+  world.finish()
+  expect world.shelf.vessels.size == 6
 }

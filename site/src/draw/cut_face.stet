@@ -41,19 +41,19 @@ pub fn draw(edit pass: g.RenderPass, edges: [Edge], placement: Placement) {
 }
 
 fn Spot.color(self) -> Rgb {
-  // Color is rolled on from outside, so in a thick wall it's a casing over a clear core.
-  dye = @stain.dye * smoothstep(1.3, 0.5, (1 - @depth) * @thickness / 2)
-  tint = dye.map(amount => exp(-amount))
-  coloring = saturate((dye.r + dye.g + dye.b) / 4)
   from_face = (1 - abs(@depth)) * @thickness / 2
   skin = smoothstep(0.2, 0.04, from_face)
 
   // A thick wall is brightest in its middle, and a faint line shows where its cells meet.
-  fire = glow(@degrees - 50 + 190 * (1 - exp(-from_face * 0.6)) + 100 * skin)
   seam = mix(1, 0.88, smoothstep(0.7, 1, abs(@along)))
-  cold = rgb(0.3, 0.7, 0.65).mix(white, max(coloring, @stain.lace)) * tint * mix(0.25, 0.9, skin)
-  (
-    fire * white.mix(tint, 0.95)
-      + cold * mix(smoothstep(780, 480, @degrees), 1 + fire.r * 0.4, coloring)
-  ) * seam
+  fire = glow(@degrees - 30 + 170 * (1 - exp(-from_face * 0.6)) + 80 * skin)
+  daylight = mix(0.25, 0.9, skin)
+  clear =
+    fire + rgb(0.3, 0.7, 0.65).mix(white, @stain.lace) * (daylight * smoothstep(760, 480, @degrees))
+
+  // Color is a casing on the outside, and the glow of soft glass hides all but the edge of it.
+  casing = mix(1.2, min(0.35 * @thickness, 0.9), smoothstep(550, 750, @degrees))
+  dye = @stain.dye * smoothstep(casing * 1.3, casing * 0.6, (1 - @depth) * @thickness / 2)
+  colored = dye.map(amount => exp(-amount)) * (daylight + fire.r * 0.4) + fire * 0.06
+  clear.mix(colored, saturate((dye.r + dye.g + dye.b) / 4)) * seam
 }

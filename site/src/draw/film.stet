@@ -29,12 +29,12 @@ pub fn develop(take frame: g.Frame, scene: g.Texture) {
   }))
 }
 
-// The mean of the brightest light in one of the bloom's large pixels.
+// The mean of the fiery light in one of the bloom's large pixels. White daylight hardly counts.
 fn highlights(scene: g.Texture, uv: Vec2, texel: Vec2) -> Rgb {
   var sum = black
   for k in 0..16 {
     color = scene.sample(uv + (vec2(F32(k % 4), F32(k / 4)) - 1.5) / 4 * texel).rgb()
-    sum += color * smoothstep(0.5, 2.5, max(color.r, color.b))
+    sum += color * smoothstep(0.5, 2.2, (color.r - color.b).abs())
   }
 
   sum / 16

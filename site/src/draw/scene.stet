@@ -13,7 +13,7 @@ import ./hand_tools
 import ./light { Lighting, glow }
 import ./pipe { Pipe }
 import ./room
-import ./window { draw_settings }
+import ./window { draw_settings, draw_spotlight }
 
 pub fn draw(world: World, canvas: HTMLCanvasElement) {
   var frame = g.Frame.new(canvas)
@@ -28,6 +28,7 @@ pub fn draw(world: World, canvas: HTMLCanvasElement) {
   scene = frame.render_to_texture(frame.width, frame.height, transparent, (edit pass) => {
     pass.camera = camera
     pass.fill(spot => room.color_at(spot.position_2d(), lighting))
+    draw_spotlight(edit pass, world.shelf.vessels)
     for vessel in world.shelf.vessels {
       draw_glass(edit pass, vessel.edges, vessel.turn, vessel.placement)
     }

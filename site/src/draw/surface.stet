@@ -1,7 +1,7 @@
 // How light meets one face of the glass.
 import math { pi, tau }
 import shading {
-  Rgb, Vec3, abs, exp, mix, modulo, noise, rgb, saturate, sign, sin, smoothstep, sqrt, vec2, white,
+  Rgb, Vec3, abs, exp, mix, modulo, noise, rgb, sign, sin, smoothstep, sqrt, vec2, white,
 }
 import ../glass/cell { Stain }
 import ./light { glow }
@@ -22,18 +22,21 @@ pub data Surface {
 
 // The share of each color of light that gets through. More glass in the way gives a deeper tint.
 pub fn Surface.tint(self) -> Rgb {
-  rim = mix(0.45, 0.98, smoothstep(0, 0.4, @facing()))
+  rim = mix(0.4, 0.99, smoothstep(-0.1, 0.7, @facing()))
   passed(@mottled_dye() + iron, @depth() * 0.42) * (rim * (1 - 0.42 * @threads()))
 }
 
 // The light that the glass gives off, scatters and reflects.
 pub fn Surface.shine(self, backlight: F32) -> Rgb {
-  (hue, heat) = (passed(@mottled_dye(), 0.85), glow(@degrees - 30 + 130 * @cords()))
+  (hue, heat) = (passed(@mottled_dye(), 0.85), glow(@degrees - 30 + 150 * @cords()))
   pure_hue = hue - min(hue.r, min(hue.g, hue.b))
   density = 1 - exp(-@depth().powi(2) * 0.4)
-  fire = heat * hue * (density * 0.32)
-  scattered = pure_hue * (density * (1 + heat.r * 0.3) * mix(0.75, 0.2, backlight))
-  lace = (white.mix(hue, 0.3) * 0.22 + heat * 0.2) * @threads()
+
+  // The glow drowns out the color toward the rim, where there's most glass to look through.
+  drowned = smoothstep(0.95, 0.25, @facing()) * smoothstep(600, 900, @degrees)
+  fire = heat * hue.mix(white, 0.06 + 0.94 * drowned) * (density * 0.34)
+  scattered = pure_hue * (density * (1 - drowned) * mix(0.42, 0.08, backlight))
+  lace = (white.mix(hue, 0.3) * mix(0.09, 0.24, backlight) + heat * 0.2) * @threads()
   fire + scattered + lace + @reflection()
 }
 
@@ -65,7 +68,7 @@ fn Surface.reflection(self) -> Rgb {
   window = smoothstep(0.24, 0.15, abs(pane.x)) * smoothstep(0.07, 0.035, abs(slope.length() - 0.66))
   furnace = smoothstep(0.12, 0.02, ((slope - vec2(0.8, 0.2)) * vec2(2.5, 0.7)).length())
   rgb(0.5, 0.6, 0.7) * (
-    window * smoothstep(0.5, 0.3, pane.y) * 0.3 + (1 - @facing()).powi(4) * 0.12
+    window * smoothstep(0.5, 0.3, pane.y) * 0.45 + (1 - @facing()).powi(4) * 0.12
   ) + rgb(0.2, 0.07, 0.01) * furnace
 }
 

@@ -6,7 +6,7 @@ import shading {
 }
 import ../outline { bounds }
 import ../shelf { Vessel }
-import ../stage { shelf_spacing, shelf_y }
+import ../stage { shelf_spacing, shelf_y, show_at }
 import ./light { Lighting }
 import ./rods { Rod }
 
@@ -24,8 +24,7 @@ pub fn color_at(at: Vec2, lighting: Lighting) -> Rgb {
 
 // A tree sways outside, blurred by the frosting.
 fn frosted_glass(at: Vec2, lighting: Lighting) -> Rgb {
-  sky = rgb(1.5, 1.2, 0.8)
-    .mix(rgb(0.75, 1.05, 1.45), smoothstep(0, 20, shelf_y - at.y + at.x * 0.08))
+  sky = rgb(2.1, 1.5, 0.85).mix(rgb(0.7, 1.1, 1.8), smoothstep(0, 20, shelf_y - at.y + at.x * 0.08))
   sway = vec2(sin(lighting.time * 0.6 + at.y * 0.1) * 0.12, 0)
   leaves = noise(at * 0.07 + 3) + 0.5 * noise(at * 0.3 + sway) + 0.2 * noise(at * 0.8 - sway * 3)
   bar = lighting.cover(abs(fract(at.x / 25) - 0.5) * 25 - 0.12)
@@ -78,4 +77,17 @@ fn Beam.color_at(self, uv: Vec2, time: F32) -> Rgba {
   across = (uv.x * 2 - 1) / (0.6 + 0.4 * uv.y)
   rays = 0.5 + noise(vec2(across * 4 + @from.x, time * 0.25))
   @color.with_alpha(0.1 * rays * smoothstep(1, 0, abs(across)) * (1 - uv.y).powi(2))
+}
+
+// A pool of lamplight on the wall, which shines through a finished piece while it's held up.
+pub fn draw_spotlight(edit pass: g.RenderPass, vessels: [Vessel]) {
+  pass.draw_quads(
+    gpu.Buffer.of(vessels.map(vessel => vessel.limelight()).filter(level => level > 0)),
+    :add,
+    _ => Quad.square(show_at, 30),
+    (pixel, level) => {
+      pool = smoothstep(30, 5, (pixel.position_2d() - show_at).length())
+      rgb(2.4, 1.2, 0.45).mix(rgb(2.6, 2.3, 1.9), pool.powi(2)).with_alpha(level * pool.powi(3))
+    },
+  )
 }

@@ -12,8 +12,8 @@ import ./wall { Ring }
 
 // These were chosen to feel right, in units where the viscosity is 1 at 1,100 °C.
 const force_per_pascal: F32 = 0.0011
-const gravity: F32 = 0.016
-const full_spin: F32 = 0.03
+const gravity: F32 = 0.04
+const full_spin: F32 = 0.014
 const surface_tension: F32 = 0.012
 
 // The pressure falls by this much for each cubic centimeter that the hollow grows.
