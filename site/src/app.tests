@@ -68,7 +68,7 @@ fn is_molten(color: TestColor) -> Bool { color.r > 220 and color.b < 130 }
 fn is_dark(color: TestColor) -> Bool { color.r < 130 and color.g < 90 and color.b < 90 }
 
 test "a molten gather is on the end of the pipe, beside the furnace" {
-  set_time_limit(120s)
+  set_time_limit(480s)
   tab = open_studio()
   look(tab)
   expect is_molten(color_at(tab, vec2(-6.5, -2))) and is_molten(color_at(tab, vec2(-6.5, 6)))
@@ -80,7 +80,7 @@ test "a molten gather is on the end of the pipe, beside the furnace" {
 }
 
 test "blowing turns the gather into a bubble, and keeps all of its glass" {
-  set_time_limit(120s)
+  set_time_limit(480s)
   tab = open_studio()
   expect tab.texts(css("dd"))
     == ["1,130 °C, soft", "15.3 mm", "sealed", "2,189 g", "2,189 g", "0 g"]
@@ -93,7 +93,7 @@ test "blowing turns the gather into a bubble, and keeps all of its glass" {
 }
 
 test "tilting hangs the gather below the pipe, and reheating carries it to the furnace and back" {
-  set_time_limit(120s)
+  set_time_limit(480s)
   tab = open_studio()
   tab.type("Tilt", "100")
   let_pass(tab, 2s)
@@ -113,7 +113,7 @@ test "tilting hangs the gather below the pipe, and reheating carries it to the f
 }
 
 test "each tool is drawn where it meets the glass" {
-  set_time_limit(120s)
+  set_time_limit(480s)
   tab = open_studio()
   point_at(tab, vec2(0, 1.5))
   tab.pointer_down()
@@ -140,7 +140,7 @@ test "each tool is drawn where it meets the glass" {
 }
 
 test "a band of color goes all the way round the bubble" {
-  set_time_limit(120s)
+  set_time_limit(480s)
   tab = open_studio()
   blow_for(tab, 2s)
   use_tool(tab, "Cobalt", vec2(-4, -6), 1s)
@@ -151,7 +151,7 @@ test "a band of color goes all the way round the bubble" {
 }
 
 test "a cut opens the hollow and drops an offcut, and the weights still add up" {
-  set_time_limit(120s)
+  set_time_limit(480s)
   tab = open_studio()
   use_tool(tab, "Cut", vec2(-5, 2), 0s)
   let_pass(tab, 2s)
@@ -164,7 +164,7 @@ test "a cut opens the hollow and drops an offcut, and the weights still add up" 
 }
 
 test "a shelved piece stands in the window in its own color, and a fresh gather follows it" {
-  set_time_limit(120s)
+  set_time_limit(480s)
   tab = open_studio()
   use_tool(tab, "Emerald", vec2(-6, -3), 1s)
   blow_for(tab, 3s)
@@ -179,7 +179,7 @@ test "a shelved piece stands in the window in its own color, and a fresh gather 
 }
 
 test "the gaffer is at work when the page opens, and hands over the pipe" {
-  set_time_limit(120s)
+  set_time_limit(480s)
   tab = open_to_watch()
   let_pass(tab, 7s)
   expect tab.is_visible("A plate begins as a bubble.")

@@ -1,3 +1,5 @@
+import random
+import ./glass/cell { Cell, glass_in }
 import ./glass/gather { gather }
 import ./glass/samples { even_globe, reach_of, width_of }
 
@@ -74,4 +76,73 @@ test "the shears cut once for each press, and not when they're out of reach" {
   cut = after(even_globe(900), using(:shears, vec2(-1, 2)), 1)
   expect cut.offcuts.size == 1 and reach_of(cut).is_near(12, 0.5)
   expect after(even_globe(900), using(:shears, vec2(20, 2)), 1).is_sealed()
+}
+
+test "leaning on the paddle doesn't crush a gather" {
+  pressed = after(gather(), using(:paddle, vec2(-5, 2)), 10)
+  expect wall.measure(pressed.cells).all(ring => ring.thickness < 6)
+}
+
+test "a plate that's spun in the furnace stays clear of the floor" {
+  var piece = even_globe(1100)
+  piece.cut(28)
+  expect 15 < width_of(after(piece, Hands { spin: 1, is_reheating: true }, 20)) < 19
+}
+
+// ## Careless visitors
+
+const kit: List<Tool> = [
+  :torch, :torch, :torch, :jacks, :jacks, :paddle, :paddle, :color(:ruby), :shears,
+]
+
+fn random_hands(edit rng: random.Rng) -> Hands {
+  Hands {
+    tool: kit[rng.below(kit.size)],
+    aim: vec2(F32(rng.below(24) - 13), F32(rng.below(20) - 8)),
+    spin: F32(rng.below(6)) / 5,
+    tilt: F32(rng.below(3)) / 2,
+    is_pressing: rng.below(4) > 0,
+    is_blowing: rng.below(2) == 0,
+    is_reheating: rng.below(3) == 0,
+  }
+}
+
+test "whatever a visitor does, the glass is all there and has a sensible shape" {
+  var rng = random.new(each(0..40)), bench = Bench(gather())
+  for _ in 0..10 {
+    hands = random_hands(edit rng)
+    for _ in 0..rng.below(500) { bench.step(hands, 1.0 / 60.0) }
+
+    (piece, rings) = (bench.piece, wall.measure(bench.piece.cells))
+    expect glass_in(piece.cells + piece.offcuts.flat_map(offcut => offcut.cells))
+      == gather().gathered
+    expect rings.size < 150
+    expect rings.all(ring => ring.thickness < 8 and -1 < ring.far.x < 37 and 0 <= ring.far.y < 20)
+  }
+}
+
+test "whatever else a visitor does, breath makes no difference to an opened piece" {
+  var rng = random.new(each(0..10)), piece = even_globe(1000)
+  piece.cut(29)
+  var blown = Bench(piece), unblown = Bench(piece)
+  for _ in 0..6 {
+    hands = random_hands(edit rng)
+    for _ in 0..100 {
+      blown.step(Hands { ..hands, is_blowing: true }, 1.0 / 60.0)
+      unblown.step(Hands { ..hands, is_blowing: false }, 1.0 / 60.0)
+    }
+  }
+
+  expect blown.piece == unblown.piece
+}
+
+test "without fire or shears, nothing changes a cold piece" {
+  var rng = random.new(1), bench = Bench(even_globe(699))
+  for _ in 0..60 {
+    hands = Hands { ..random_hands(edit rng), is_reheating: false }
+    if hands.tool is :torch | :shears { continue }
+    for _ in 0..30 { bench.step(hands, 1.0 / 60.0) }
+  }
+
+  expect bench.piece.cells.map(cell => Cell { ..cell, heat: 699_000 }) == even_globe(699).cells
 }

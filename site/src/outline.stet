@@ -60,7 +60,9 @@ fn outward_at(rings: [wall.Ring], edge: Int) -> Vec2 {
 // face to 1 at the outer one.
 pub fn Edge.place(self, side: F32, depth: F32 = 0) -> Vec2 {
   offset = @outward * (depth * @thickness / 2)
-  @center + @axis * offset.x + @axis.perpendicular() * (side * max(@radius + offset.y, 0))
+
+  // However fine a neck is drawn, it keeps a thread of air down its middle.
+  @center + @axis * offset.x + @axis.perpendicular() * (side * max(@radius + offset.y, @radius / 5))
 }
 
 // The way from the nearer side of this edge to a point, with x along the axis and y away from it.

@@ -47,13 +47,18 @@ pub fn jacks(rings: [Ring], edge: Size) -> List<Press> {
   presses
 }
 
-// The paddle flattens whatever sticks out farthest.
+// The paddle flattens whatever sticks out farthest. It eases off before the flat reaches the side
+// of the piece, and spares a wall that meets it edge on, since those would only be crushed.
 pub fn paddle(rings: [Ring]) -> List<Press> {
-  reach = wall.reach(rings)
+  (reach, widest) = (wall.reach(rings), wall.widest(rings))
   var presses = List<Press>()
   for k, ring in rings {
-    contact = smoothstep(0.9, 0.2, reach - ring.middle().x)
-    presses.push(Press.on_run(k, (ring.near.x - ring.far.x) * 1.1, 150 * ring.volume * contact))
+    contact =
+      smoothstep(0.9, 0.2, reach - ring.middle().x) * smoothstep(0.3, 0.7, ring.outward().x.abs())
+    inset = smoothstep(0.9, 0.7, (ring.near.y + ring.thickness / 4) / widest)
+    presses.push(
+      Press.on_run(k, (ring.near.x - ring.far.x) * 1.1 * inset, 150 * ring.volume * contact * inset)
+    )
   }
 
   presses

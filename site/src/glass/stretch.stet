@@ -147,10 +147,12 @@ fn swelling_of(rings: [Ring]) -> List<F32> {
 fn forces_on(rings: [Ring], load: Load) -> List<F32> {
   var forces = List.filled(2 * rings.size + 1, F32(0))
   var hanging: F32 = 0
+
+  // Nobody can turn a wide plate as fast as a small bubble, which keeps it clear of the floor.
+  whirl = full_spin * load.spin.powi(2) * smoothstep(18.5, 11, wall.widest(rings))
   for k, ring in reverse rings {
-    // Nobody can turn a wide plate as fast as a small bubble, which keeps it clear of the floor.
     radius = ring.middle().y
-    fling = full_spin * load.spin.powi(2) * ring.volume * radius * smoothstep(18, 12, radius)
+    fling = whirl * ring.volume * radius
     weight = gravity * load.hang * (hanging + ring.volume / 2)
     hanging += ring.volume
 
