@@ -2,8 +2,11 @@
 import browser
 import gpu
 import graphics
+import widgets/shortcuts
+import widgets/tooltips { Tooltips }
 import ./controls { Controls }
 import ./draw/scene
+import ./keys
 import ./readout { Figures, Readout }
 import ./visitor
 import ./world { World }
@@ -13,6 +16,7 @@ const step_seconds = 1.0 / 60.0
 var screen: HTMLCanvasElement? = none
 var has_gpu: Bool? = none
 var studio = World()
+var keyboard = shortcuts.Listener()
 
 // A browser may take its GPU away, as after a long sleep, and then have none for a while.
 task find_gpu {
@@ -61,8 +65,14 @@ fn start_over() {
   visitor.steady_pipe()
 }
 
+fn hear_key(event: KeyEvent) {
+  order = @keyboard.press(event, keys.commands) else return
+  @studio.hand_to_visitor()
+  visitor.obey(order)
+}
+
 view Page() {
-  <main class="dark">
+  <main class="dark" on.keydown={hear_key(event)}>
     <canvas
       role="img"
       aria-label="Molten glass on a blowpipe, in cross-section, beside a furnace."
@@ -102,5 +112,6 @@ view Page() {
         />
       </div>
     }
+    <Tooltips/>
   </main>
 }

@@ -169,7 +169,11 @@ test "a shelved piece stands in the window in its own color, and a fresh gather 
   use_tool(tab, "Emerald", vec2(-6, -3), 1s)
   blow_for(tab, 3s)
   tab.click("Shelve")
-  let_pass(tab, 7s)
+  let_pass(tab, 3s)
+  look(tab)
+  expect color_at(tab, vec2(15, 2)).r > 150
+
+  let_pass(tab, 4s)
   look(tab)
   (band, sky) = (color_at(tab, vec2(40, -23.5)), color_at(tab, vec2(32, -23.5)))
   expect band.g > band.r + 80 and sky.r > 170 and sky.b > 170
@@ -189,6 +193,72 @@ test "the gaffer is at work when the page opens, and hands over the pipe" {
   expect tab.is_visible("Hold the torch to the glass, then blow. The hottest wall swells first.")
   tab.click("Watch the gaffer")
   expect tab.is_visible("A first puff opens up the hollow.")
+}
+
+test "the keys take over the pipe, and can spin an opened bubble into a plate" {
+  set_time_limit(480s)
+  tab = open_to_watch()
+  for _ in 0..6 {
+    tab.press("b")
+    wait(500ms)
+  }
+
+  tab.press("4")
+  point_at(tab, vec2(3, 2))
+  tab.pointer_down()
+  tab.pointer_up()
+  tab.press("r")
+  wait(3s)
+  for _ in 0..9 { tab.press("d") }
+  wait(7s)
+  expect tab.value("Spin") == "100"
+
+  tab.click("Shelve")
+  wait(200ms)
+  expect tab.is_visible("The plate cools, and goes on the shelf.") and tab.value("Spin") == "20"
+}
+
+test "breath goes straight through an opened piece" {
+  set_time_limit(480s)
+  tab = open_studio()
+  use_tool(tab, "Cut", vec2(-5, 2), 1s)
+  blow_for(tab, 3s)
+  look(tab)
+  expect color_at(tab, vec2(0, 2)).b > color_at(tab, vec2(0, 10)).b + 40
+  expect is_molten(color_at(tab, vec2(-6.5, -2))) and is_dark(color_at(tab, vec2(-6.5, -8)))
+  expect tab.is_visible("It's open, so your breath goes straight through. Spin it instead.")
+}
+
+test "a cut throws sparks" {
+  set_time_limit(480s)
+  tab = open_studio()
+  use_tool(tab, "Cut", vec2(-5, 2), 100ms)
+  look(tab)
+
+  // A spark is only a pixel wide, so this looks along a whole row above the cut.
+  row = List.filled_by(45, k => vec2(-8.1 + F32(k) / 5, -9.3))
+  expect row.any(at => color_at(tab, at).r > 160)
+}
+
+test "the piece is still there after the GPU has been lost and found" {
+  set_time_limit(480s)
+  tab = open_studio()
+  blow_for(tab, 4s)
+  wait(1s)
+  tab.lose_gpu(missing_for: 1s)
+  wait(3s)
+  look(tab)
+  expect color_at(tab, vec2(-1.4, 11)).r > color_at(tab, vec2(-1.4, 16)).r + 30
+}
+
+test "the controls fit a phone" {
+  set_time_limit(480s)
+  tab = open_studio()
+  tab.resize(390, 800)
+  for label in ["Torch", "Lace", "Blow", "Gather", "Watch the gaffer"] {
+    box = tab.bounding_box(label)
+    expect box.x >= 0 and box.x + box.width <= 390 and box.y > 600
+  }
 }
 
 test "a browser without WebGPU is told what it needs" {

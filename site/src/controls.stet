@@ -9,24 +9,54 @@ import ./visitor
 pub view Controls(hands: Hands, on.finish, on.start_over, ...div) {
   <div class="controls" role="presentation" ...>
     <div role="group" aria-label="Tools">
-      <ToolButton tool={:torch} label="Torch" icon={icons.flame} held={hands.tool}/>
-      <ToolButton tool={:jacks} label="Pinch" icon={icons.fold_vertical} held={hands.tool}/>
-      <ToolButton tool={:paddle} label="Flatten" icon={icons.arrow_left_to_line} held={hands.tool}/>
-      <ToolButton tool={:shears} label="Cut" icon={icons.scissors} held={hands.tool}/>
+      <ToolButton
+        tool={:torch}
+        label="Torch"
+        icon={icons.flame}
+        data-tip="Heat one band of the glass"
+        data-tip-keys="1"
+        held={hands.tool}
+      />
+      <ToolButton
+        tool={:jacks}
+        label="Pinch"
+        icon={icons.fold_vertical}
+        data-tip="Squeeze a waist with the jacks"
+        data-tip-keys="2"
+        held={hands.tool}
+      />
+      <ToolButton
+        tool={:paddle}
+        label="Flatten"
+        icon={icons.arrow_left_to_line}
+        data-tip="Press the end with the paddle"
+        data-tip-keys="3"
+        held={hands.tool}
+      />
+      <ToolButton
+        tool={:shears}
+        label="Cut"
+        icon={icons.scissors}
+        data-tip="Open or trim it with the shears"
+        data-tip-keys="4"
+        held={hands.tool}
+      />
     </div>
     <Swatches held={hands.tool}/>
     <PipeControls hands={hands}/>
     <div role="group" aria-label="Piece">
-      <button class="ghost" on.click={on.finish()}><Icon name={icons.amphora}/>"Shelve"</button>
-      <button class="ghost" on.click={on.start_over()}>
+      <button class="ghost" data-tip="Cool it and put it on the shelf" on.click={on.finish()}>
+        <Icon name={icons.amphora}/>"Shelve"
+      </button>
+      <button class="ghost" data-tip="Start over with fresh glass" on.click={on.start_over()}>
         <Icon name={icons.rotate_ccw}/>"Gather"
       </button>
     </div>
   </div>
 }
 
-view ToolButton(tool: Tool, label: Str, icon: icons.Drawing, held: Tool) {
-  <button class="ghost" aria-pressed={held == tool} on.click={visitor.pick_up(tool)}>
+view ToolButton(tool: Tool, label: Str, icon: icons.Drawing, held: Tool, ...button) {
+  <button class="ghost" aria-pressed={held == tool} on.click={visitor.pick_up(tool)} ...>
     <Icon name={icon}/>{label}
   </button>
 }
@@ -37,6 +67,7 @@ view Swatches(held: Tool) {
       <button
         class="ghost swatch"
         aria-label={color.label}
+        data-tip={color.label}
         aria-pressed={held == :color(color)}
         on.click={visitor.pick_up(:color(color))}
       >
@@ -50,6 +81,8 @@ view PipeControls(hands: Hands) {
   <div role="group" aria-label="Pipe">
     <button
       class="primary"
+      data-tip="Press for a puff, or hold"
+      data-tip-keys="B"
       class.working={hands.is_blowing}
       on.pointerdown={visitor.keep_blowing(true)}
       on.pointerup={visitor.keep_blowing(false)}
@@ -59,19 +92,37 @@ view PipeControls(hands: Hands) {
     >
       <Icon name={icons.wind}/>"Blow"
     </button>
-    <button class="ghost" class.working={hands.is_reheating} on.click={visitor.reheat()}>
+    <button
+      class="ghost"
+      class.working={hands.is_reheating}
+      data-tip="Soften it all in the furnace"
+      data-tip-keys="R"
+      on.click={visitor.reheat()}
+    >
       <Icon name={icons.sun}/>"Reheat"
     </button>
     <div class="sliders">
-      <Slider label="Spin" share={hands.spin} on.slide={visitor.set_spin(value)}/>
-      <Slider label="Tilt" share={hands.tilt} on.slide={visitor.set_tilt(value)}/>
+      <Slider
+        name="Spin"
+        data-tip="Fast flares it, and still lets it sag"
+        data-tip-keys="A D"
+        share={hands.spin}
+        on.slide={visitor.set_spin(value)}
+      />
+      <Slider
+        name="Tilt"
+        data-tip="Hang it to draw it out"
+        data-tip-keys="W S"
+        share={hands.tilt}
+        on.slide={visitor.set_tilt(value)}
+      />
     </div>
   </div>
 }
 
-view Slider(label: Str, share: F32, on.slide: Int) {
-  <label>
-    <span>{label}</span>
+view Slider(name: Str, share: F32, on.slide: Int, ...label) {
+  <label ...>
+    <span>{name}</span>
     <input
       type="range"
       min="0"

@@ -1,6 +1,7 @@
 // What the visitor is doing with the controls.
 import shading { Camera2d, Vec2, vec2 }
 import ./bench { Hands }
+import ./keys { Order }
 import ./tools { Tool }
 
 var tool = Tool.torch
@@ -63,6 +64,16 @@ pub action reheat() {
   restart if running
 
   await sleep(3s)
+}
+
+pub fn obey(order: Order) {
+  match order {
+    :pick_up(chosen) => pick_up(chosen)
+    :puff => puff()
+    :reheat => reheat()
+    :spin(change) => set_spin(@spin + change)
+    :tilt(change) => set_tilt(@tilt + change)
+  }
 }
 
 pub fn hands(camera: Camera2d) -> Hands {

@@ -1,6 +1,7 @@
 // The blowpipe, cut open like the glass so that breath can be seen going down it.
 import shading { Quad, Rgba, Vec2, abs, direction, fract, mix, noise, rgb, sin, smoothstep, vec2 }
-import ../outline { Pose }
+import ../bench { Bench }
+import ../outline { Edge, Pose }
 import ./light { Lighting, glow }
 
 const length: F32 = 160
@@ -37,4 +38,34 @@ pub fn Pipe.color_at(self, at: Vec2, lighting: Lighting) -> Rgba {
   air = rgb(0.004, 0.004, 0.006) + rgb(0.25, 0.6, 1) * (@breath * (0.25 + puffs))
   steel.mix(air, lighting.cover(abs(across) - bore))
     .with_alpha(lighting.cover(max(abs(across) - radius, -back)))
+}
+
+// The breath that comes out of the pipe. It stops short in a sealed hollow, and goes right through
+// an open one.
+pub data Breath { from: Vec2, to: Vec2, half_width: F32, strength: F32 }
+
+pub fn Breath.of(bench: Bench, edges: [Edge]) -> Breath {
+  (from, tip) = (edges[0].center, edges[edges.size - 1])
+  if bench.piece.is_sealed() {
+    middle = edges[edges.size / 2]
+    Breath { from, to: tip.center, half_width: middle.radius * 0.8, strength: bench.breath * 0.6 }
+  } else {
+    Breath { from, to: tip.center + tip.axis * 22, half_width: 6, strength: bench.breath }
+  }
+}
+
+pub fn Breath.quad(self) -> Quad {
+  across = (@to - @from) / 2
+  Quad {
+    center: @from + across,
+    across,
+    down: across.normalize_or_zero().perpendicular() * @half_width,
+  }
+}
+
+pub fn Breath.color_at(self, uv: Vec2, time: F32) -> Rgba {
+  across = (uv.y * 2 - 1) / (0.1 + 0.9 * uv.x)
+  wisps = 0.25 + noise(vec2(uv.x * 6 - time * 9, across * 4)).powi(2)
+  rgb(0.25, 0.6, 1)
+    .with_alpha(@strength * wisps * smoothstep(1, 0.2, abs(across)) * (1 - uv.x).powi(2))
 }

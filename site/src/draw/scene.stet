@@ -11,7 +11,7 @@ import ./cut_face
 import ./film
 import ./hand_tools
 import ./light { Lighting, glow }
-import ./pipe { Pipe }
+import ./pipe { Breath, Pipe }
 import ./room
 import ./window { draw_settings, draw_spotlight }
 
@@ -51,7 +51,15 @@ fn draw_bench(edit pass: g.RenderPass, world: World, lighting: Lighting) {
     (pixel, pipe) => pipe.color_at(pixel.position_2d(), lighting),
   )
   if world.is_between_pieces { return }
-  draw_glass(edit pass, edges, bench.pose().turn, Placement {})
+
+  body.draw(edit pass, edges, bench.pose().turn, Placement {})
+  pass.draw_quads(
+    gpu.Buffer.of([Breath.of(bench, edges)]),
+    :add,
+    breath => breath.quad(),
+    (pixel, breath) => breath.color_at(pixel.uv, lighting.time),
+  )
+  cut_face.draw(edit pass, edges, Placement {})
   hand_tools.draw(edit pass, bench, edges, lighting)
 }
 
