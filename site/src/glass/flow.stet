@@ -14,7 +14,7 @@ pub const tearing_thickness: F32 = 0.06
 pub const longest_piece: F32 = 36
 pub const widest_bubble: F32 = 17.5
 
-// Moves the glass. Every change to a wall's shape, and all glass that passes, comes through here.
+// Moves the glass. Every force on the wall, and all glass that passes, comes through here.
 pub fn flow(edit piece: Piece, load: Load, seconds: F32) {
   claim cold_glass_stayed(old piece.cells, piece.cells)
 

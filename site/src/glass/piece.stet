@@ -120,6 +120,12 @@ pub fn Piece.split(edit self, at: Size, shape: Shape, glass: Micrograms) {
   require at < @cells.size
   claim identical(cold_cells(@cells), cold_cells(old @cells))
 
+  // The edge at which the next cell begins stays where it is, since that cell may be cold.
+  claim identical(
+    @cells[at + @cells.size - old @cells.size].shape.radius,
+    old @cells[at].shape.radius,
+  )
+
   whole = @cells[at]
   if not whole.is_soft() or glass >= whole.glass { return }
   Shape { radius, run, bend } = whole.shape
@@ -132,6 +138,10 @@ pub fn Piece.split(edit self, at: Size, shape: Shape, glass: Micrograms) {
 pub fn Piece.merge(edit self, at: Size) {
   require at + 1 < @cells.size
   claim identical(cold_cells(@cells), cold_cells(old @cells))
+  claim identical(
+    @cells[at + 1 + @cells.size - old @cells.size].shape.radius,
+    old @cells[at + 1].shape.radius,
+  )
 
   (near, far) = (@cells[at], @cells[at + 1])
   if not near.is_soft() or not far.is_soft() { return }
