@@ -61,7 +61,7 @@ fn finish() {
 
 fn start_over() {
   @studio.hand_to_visitor()
-  @studio.gather_afresh()
+  @studio.start_over()
   visitor.steady_pipe()
 }
 

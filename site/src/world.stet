@@ -77,7 +77,9 @@ fn World.work(edit self, hands: Hands, seconds: F32) {
 
   @bench.step(hands, seconds)
   @idle_seconds += seconds
-  if hands.is_pressing or hands.is_blowing { (@is_touched, @idle_seconds) = (true, 0) }
+  if hands.is_pressing or hands.is_blowing { @idle_seconds = 0 }
+  resting = Hands { tool: hands.tool, aim: hands.aim }
+  if hands != resting { @is_touched = true }
   if @idle_seconds > patience_seconds { @hand_to_gaffer() }
 }
 
@@ -89,7 +91,7 @@ pub fn World.hand_to_gaffer(edit self) {
   if @gaffer is not none { return }
   if @is_touched { @finish() }
   @gaffer = Gaffer(@recipe_number)
-  if not @is_between_pieces { @gather_afresh() }
+  @start_over()
 }
 
 // Takes the piece off the pipe, for the shelf.
@@ -99,7 +101,12 @@ pub fn World.finish(edit self) {
   @is_between_pieces = true
 }
 
-pub fn World.gather_afresh(edit self) {
+// Between pieces, a fresh gather is already on its way.
+pub fn World.start_over(edit self) {
+  if not @is_between_pieces { @gather_afresh() }
+}
+
+fn World.gather_afresh(edit self) {
   if @gaffer is not none {
     @recipe_number += 1
     @gaffer = Gaffer(@recipe_number)

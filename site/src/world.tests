@@ -43,6 +43,14 @@ test "an untouched gather isn't shelved, and no piece is shelved twice" {
   world.hand_to_gaffer()
   expect world.shelf.vessels.size == 5
   world.finish()
+  world.start_over()
   world.finish()
   expect world.shelf.vessels.size == 6
+}
+
+test "a piece that was only spun is still the visitor's work" {
+  var world = visited()
+  run(edit world, Hands { spin: 1 }, 2)
+  world.hand_to_gaffer()
+  expect world.shelf.vessels.last()?.maker == :visitor
 }
