@@ -8,7 +8,7 @@ import ./wall { collar_radius }
 const neck_cells = 12
 const dome_cells = 12
 
-// A `size` of 1 gives about two and a half kilograms.
+// A `size` of 1 gives a little over two kilograms.
 pub fn gather(size: F32 = 1) -> Piece {
   var cells = List<Cell>(), near = vec2(0, collar_radius)
   for edge in 1..=neck_cells + dome_cells {
