@@ -235,8 +235,8 @@ test "a cut throws sparks" {
   use_tool(tab, "Cut", vec2(-5, 2), 100ms)
   look(tab)
 
-  // A spark is only a pixel wide, so this looks along a whole row above the cut.
-  row = List.filled_by(45, k => vec2(-8.1 + F32(k) / 5, -9.3))
+  // A spark is only a pixel wide, so this looks along a row that's clear of the shears.
+  row = List.filled_by(20, k => vec2(-2.1 + F32(k) / 5, -9.3))
   expect row.any(at => color_at(tab, at).r > 160)
 }
 
