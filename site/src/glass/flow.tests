@@ -56,3 +56,70 @@ test "a gather that's left hanging drips off the pipe" {
   run(edit piece, Load { hang: 1 }, 20)
   expect reach_of(piece) <= longest_piece and glass_in(piece.cells) < piece.gathered / 2
 }
+
+// ## Tearing
+
+// The number of cells that stay on the pipe. A whole globe has 30.
+fn left_by_tear(take piece: Piece) -> Int {
+  tear(edit piece)
+  piece.cells.size
+}
+
+// Each of the `spots` is a cell and its thickness. The rest of the wall is 5 mm thick.
+fn thickness_at(k: Int, spots: [(Int, F32)]) -> F32 {
+  spots.first_where(spot => spot.0 == k).map(spot => spot.1) else 0.5
+}
+
+test "a soft wall tears where it's under 0.6 mm, and not before" {
+  at = each(1, 12, 29)
+  expect left_by_tear(globe(_ => 700, k => thickness_at(k, [(at, 0.059)]))) == at
+  expect left_by_tear(globe(_ => 1300, k => thickness_at(k, [(at, 0.061)]))) == 30
+}
+
+test "the thinnest of several thin places tears, whether the piece is sealed or open" {
+  var piece = globe(_ => 1000, k => thickness_at(k, [(5, 0.05), (12, 0.03), (20, 0.04)]))
+  if each(false, true) { piece.cut(28) }
+  expect left_by_tear(piece) == 12
+}
+
+test "set glass doesn't tear, however thin it is" {
+  expect left_by_tear(globe(_ => 699, _ => 0.01)) == 30
+  spots: List<(Int, F32)> = [(12, 0.01), (20, 0.05)]
+  expect left_by_tear(globe(k => if k == 12 { 699 } else { 1000 }, k => thickness_at(k, spots)))
+    == 20
+}
+
+test "a tear at the pipe leaves one cell on it" {
+  var piece = globe(_ => 1000, k => thickness_at(k, [(0, 0.03)]))
+  tear(edit piece)
+  expect piece.cells.size == 1 and left_by_tear(piece) == 1
+}
+
+test "an overblown bubble bursts at its thinnest soft cell, but a bowl of that width holds" {
+  spots: List<(Int, F32)> = [(4, 0.1), (9, 0.9), (17, 0.3), (23, 0.4)]
+  var piece = globe(k => if k < 6 { 699 } else { 1000 }, k => thickness_at(k, spots), radius: 17.7)
+  expect left_by_tear(piece) == 17
+  expect left_by_tear(globe(_ => 1000, k => thickness_at(k, spots), radius: 17.4)) == 30
+
+  piece.cut(28)
+  expect left_by_tear(piece) == 28
+}
+
+test "a piece that's too long breaks at the soft cell that bears the most for its size" {
+  // Cell 25 is the thinnest, but very little hangs from it.
+  spots: List<(Int, F32)> = [(10, 0.2), (25, 0.15)]
+  piece = globe(k => if k < 8 { 699 } else { 1000 }, k => thickness_at(k, spots), radius: 18.2)
+  expect reach_of(piece) > 36 and left_by_tear(piece) == 10
+}
+
+test "a bubble that's blown until it bursts gives way in its thinner half, or its hotter one" {
+  is_tip_weaker = each(false, true)
+  var piece = each(
+    globe(_ => 1100, k => if (k >= 15) == is_tip_weaker { 0.12 } else { 0.4 }),
+    globe(k => if (k >= 15) == is_tip_weaker { 1100 } else { 800 }, _ => 0.15),
+  )
+  near_half = glass_in(piece.cells[..15])
+  run(edit piece, Load {}, 10, breath: 600)
+  burst = piece.offcuts.first() else panic("it never burst")
+  expect (piece.gathered - glass_in(burst.cells) > near_half) == is_tip_weaker
+}
