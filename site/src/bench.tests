@@ -35,6 +35,13 @@ test "tilting the pipe draws the glass out" {
   expect reach_of(after(gather(), Hands { tilt: 1 }, 5)) > reach_of(gather()) + 0.8
 }
 
+// The pipe is at a height of 2, and y runs down.
+test "a gather droops toward the floor, wherever in its turn the pipe stops" {
+  var bench = Bench { piece: gather(), spin: 0, turn: F32(each(0..6)), withdrawn: 0 }
+  for _ in 0..90 { bench.step(Hands { spin: 0 }, 1.0 / 30.0) }
+  expect bench.edges()[bench.piece.cells.size].center.y > 3
+}
+
 // A globe on the bench has its middle at about (-5, 2), and its tip at (3, 2).
 fn using(tool: Tool, aim: Vec2) -> Hands { Hands { tool, aim, is_pressing: true } }
 

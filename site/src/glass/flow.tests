@@ -29,6 +29,24 @@ test "glass passes between cells more readily when hot, and not at all when cold
   expect crept_at(699) == 0
 }
 
+test "a moment of flow carries glass down a hanging piece" {
+  var piece = even_globe(1100)
+  flow(edit piece, Load { hang: 1 }, moment)
+  expect glass_in(piece.cells[15..]) > glass_in(even_globe(1100).cells[15..]) + 100_000
+}
+
+fn sagged(take piece: Piece) -> F32 {
+  flow(edit piece, Load { down: vec2(1, 0) }, moment)
+  piece.cells[3].shape.bend.x
+}
+
+test "a neck sags sooner if it's hotter or thinner" {
+  plain = sagged(even_globe(900))
+  expect plain > 0
+  expect sagged(globe(k => if k == 3 { 1000 } else { 900 }, _ => 1)) > 2 * plain
+  expect sagged(globe(_ => 900, k => if k == 3 { 0.4 } else { 1 })) > 2 * plain
+}
+
 test "a still pipe lets the glass sag, and turning it brings the glass back" {
   var piece = gather()
   run(edit piece, Load { down: vec2(1, 0) }, 3)

@@ -1,5 +1,6 @@
 import ./cell { Shape }
 import ./gather { gather }
+import ./samples { globe }
 
 fn tube(grams: Int) -> Piece {
   shape = Shape { radius: wall.collar_radius, run: 10.0 }
@@ -23,6 +24,12 @@ test "a thin wall cools and warms sooner than a thick one" {
   warm(edit thin, 1, _ => 1)
   warm(edit thick, 1, _ => 1)
   expect thin.cells[0].heat > thick.cells[0].heat > 1_000_000
+}
+
+test "a hot band warms the cells on both sides of it" {
+  var piece = globe(k => if k == 15 { 1200 } else { 600 }, _ => 1)
+  cool(edit piece, 0.1)
+  expect piece.cells[13..18].map(cell => cell.heat > 600_000) == [false, true, true, true, false]
 }
 
 test "a fire warms only the cells that it reaches, and never past its own heat" {
