@@ -182,6 +182,29 @@ test "a shelved piece stands in the window in its own color, and a fresh gather 
   expect is_molten(color_at(tab, vec2(-6.5, -2)))
 }
 
+// The light that a pixel's channel stands for, before the film and the screen squeezed it.
+fn light_of(level: Int) -> F64 { -(1.0 - (F64(level) / 255.0).pow(2.2)).ln() }
+
+fn green_over_red(color: TestColor) -> F64 { light_of(color.g) / light_of(color.r) }
+
+// Clear glass takes out more red than green, and has no dye whose mottling could pass for a tint.
+test "on the shelf, a thick lump has a deeper tint than a thin bubble of the same glass" {
+  set_time_limit(480s)
+  tab = open_studio()
+  tab.click("Shelve")
+  let_pass(tab, 5s)
+  blow_for(tab, 6s)
+  tab.click("Shelve")
+  let_pass(tab, 7s)
+  look(tab)
+
+  sky = green_over_red(color_at(tab, vec2(34.5, -21)))
+  lump = green_over_red(color_at(tab, vec2(28.7, -21))) / sky
+  bubble = green_over_red(color_at(tab, vec2(43, -21))) / sky
+  expect bubble > 1.1
+  expect lump > 1.4 * bubble
+}
+
 test "the gaffer is at work when the page opens, and hands over the pipe" {
   set_time_limit(480s)
   tab = open_to_watch()

@@ -1,4 +1,4 @@
-import ./glass/samples { even_globe }
+import ./glass/samples { even_globe, globe }
 
 fn globe_cut_at(keep: Size) -> Piece {
   var piece = even_globe(1000)
@@ -14,6 +14,18 @@ fn numbered(number: Int, maker: Maker) -> Vessel {
 test "a piece is named for its shape" {
   expect Form.of(even_globe(1000)) == :flask
   expect [27, 15, 7].map(keep => Form.of(globe_cut_at(keep))) == [:vase, :bowl, :plate]
+}
+
+test "each part of a shelved piece keeps its own thickness" {
+  piece = globe(_ => 1000, k => if k < 15 { 0.2 } else { 1.4 })
+  var shelf = Shelf()
+  shelf.add(Vessel(piece, Pose { at: Vec2.zero() }, :visitor))
+  shelf.step(stage.camera(1.6), 60)
+
+  edges = shelf.vessels[0].edges
+  expect edges.size == 31 and edges[15].thickness.is_near(0.8, 0.001)
+  expect edges[..15].all(edge => edge.thickness.is_near(0.2, 0.001))
+  expect edges[16..].all(edge => edge.thickness.is_near(1.4, 0.001))
 }
 
 test "the gaffer never pushes a visitor's piece off the shelf" {
