@@ -2,8 +2,8 @@ import ./cell { Shape }
 import ./gather { gather }
 import ./samples { globe }
 
-fn tube(grams: Int) -> Piece {
-  shape = Shape { radius: wall.collar_radius, run: 10.0 }
+fn cone(grams: Int) -> Piece {
+  shape = Shape { radius: 0.0, run: 10.0 }
   Piece([Cell { glass: grams * 1_000_000, heat: 1_000_000, shape }])
 }
 
@@ -16,7 +16,7 @@ test "a gather stays workable for twenty seconds, and has set within two minutes
 }
 
 test "a thin wall cools and warms sooner than a thick one" {
-  var thin = tube(20), thick = tube(200)
+  var thin = cone(20), thick = cone(200)
   cool(edit thin, 0.1)
   cool(edit thick, 0.1)
   expect thin.cells[0].heat < thick.cells[0].heat < 1_000_000

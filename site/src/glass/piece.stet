@@ -17,9 +17,11 @@ pub type Piece {
   // A hollow that has been opened holds no pressure.
   claim @offcuts.is_empty() or @air == 0
   claim @cells.size >= 1
+  // A sealed hollow really is shut: its wall ends on the axis.
+  claim if @offcuts.is_empty() { @cells[@cells.size - 1].shape.radius == 0 }
 
 pub fn Piece.new(take cells: List<Cell>) -> Piece {
-  require cells.size >= 1
+  require cells.size >= 1 and cells[cells.size - 1].shape.radius == 0
   claim identical(result.cells, cells) and result.is_sealed() and result.air == 0
 
   Piece { gathered: glass_in(cells), cells }

@@ -1,8 +1,10 @@
 import shading { gray }
 
-// A piece with 100 micrograms in each cell, at these temperatures.
+// A sealed piece with 100 micrograms in each cell, at these temperatures.
 fn piece_at(heats: [Millidegrees]) -> Piece {
-  Piece(heats.map(heat => Cell { glass: 100, heat, shape: Shape { radius: 2.0, run: 1.0 } }))
+  var cells = heats.map(heat => Cell { glass: 100, heat, shape: Shape { radius: 2.0, run: 1.0 } })
+  cells[heats.size - 1].shape.radius = 0
+  Piece(cells)
 }
 
 fn amounts(piece: Piece) -> List<Int> { piece.cells.map(cell => Int(cell.glass)) }
@@ -25,7 +27,7 @@ test "glass takes its color with it" {
 test "a cold neighbor and a sealed tip each hold an edge still" {
   var piece = piece_at([900_000, 900_000, 20_000, 900_000])
   for k in 0..4 { piece.reshape(k, Shape { radius: 5.0, run: 3.0 }) }
-  expect piece.cells.map(cell => cell.shape.radius) == [5.0, 2.0, 2.0, 2.0]
+  expect piece.cells.map(cell => cell.shape.radius) == [5.0, 2.0, 2.0, 0.0]
   expect piece.cells.map(cell => cell.shape.run) == [3.0, 3.0, 1.0, 3.0]
 }
 
