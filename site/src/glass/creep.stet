@@ -1,7 +1,8 @@
 // Glass creeps from cell to cell: out of thick places into thin ones, down a hanging piece, and
 // toward the rim of a spinning one. The hotter two neighbors are, the more passes between them.
 import shading { clamp }
-import ./piece { Piece, cold_glass_stayed }
+import ./cold { cold_glass_stayed }
+import ./piece { Piece }
 import ./stretch { Load }
 import ./wall { Ring }
 

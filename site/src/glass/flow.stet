@@ -1,7 +1,8 @@
 // One moment of everything that soft glass does.
 import ./cell { Shape }
+import ./cold { cold_cells, cold_glass_stayed }
 import ./creep { creep }
-import ./piece { Piece, cold_cells, cold_glass_stayed }
+import ./piece { Piece }
 import ./sag { sag }
 import ./stretch { Load, stretch }
 import ./wall { Ring }

@@ -1,6 +1,7 @@
 // The piece on the pipe, and the rules that it keeps. Other modules can only change a Piece through
 // these methods, so the rules hold whatever the physics or the tools ask for.
 import ./cell { Cell, Micrograms, Millidegrees, Shape, Stain, glass_in, weight }
+import ./cold { cold_cells, cold_glass_stayed }
 
 // `near_radius` is the radius at which the first of its cells begins.
 pub data Offcut { near_radius: F32, cells: List<Cell> }
@@ -29,18 +30,6 @@ pub fn Piece.new(take cells: List<Cell>) -> Piece {
 
 // A gather is closed at its tip, and only losing some of its wall can open it.
 pub fn Piece.is_sealed(self) -> Bool { @offcuts.is_empty() }
-
-// Every cell that was too cold to flow is as it was, and so is the edge that it begins at.
-pub spec fn cold_glass_stayed(before: [Cell], after: [Cell]) -> Bool {
-  before.size == after.size and every k in 0..before.size {
-    if not before[k].is_soft() {
-      identical(after[k], before[k])
-        and (k == 0 or identical(after[k - 1].shape.radius, before[k - 1].shape.radius))
-    }
-  }
-}
-
-pub spec fn cold_cells(cells: [Cell]) -> [Cell] { cells.filter(cell => not cell.is_soft()) }
 
 // ## Air
 
@@ -134,6 +123,7 @@ pub fn Piece.split(edit self, at: Size, shape: Shape, glass: Micrograms) {
   rest = Shape { radius, run: run - shape.run, bend: bend - shape.bend }
   @cells[at] = Cell { ..whole, glass: whole.glass - glass, shape: rest }
   @cells.insert(at, Cell { ..whole, glass, shape })
+  proof cold.soft_cells_swap(@cells[..at], [whole], @cells[at..at + 2], @cells[at + 2..])
 }
 
 // Joins a cell and the next one, if both are soft.
@@ -153,6 +143,7 @@ pub fn Piece.merge(edit self, at: Size) {
   joined.receive(far.glass, far.stain)
   @cells[at] = joined
   _ = @cells.remove(at + 1)
+  proof cold.soft_cells_swap(@cells[..at], [near, far], [joined], @cells[at + 1..])
 }
 
 // ## Cutting

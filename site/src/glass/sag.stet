@@ -3,7 +3,8 @@
 import math { pi }
 import shading { Vec2 }
 import ./cell { Shape }
-import ./piece { Piece, cold_glass_stayed }
+import ./cold { cold_glass_stayed }
+import ./piece { Piece }
 import ./stretch { Load }
 import ./wall { Ring }
 

@@ -6,8 +6,9 @@
 import math { pi }
 import shading { Vec2, clamp, smoothstep }
 import ./cell { Shape }
+import ./cold { cold_glass_stayed }
 import ./drag { Drag }
-import ./piece { Piece, cold_glass_stayed }
+import ./piece { Piece }
 import ./wall { Ring }
 
 // These were chosen to feel right, in units where the viscosity is 1 at 1,100 °C.
