@@ -1,6 +1,7 @@
 // The bench: a piece on its pipe, and what somebody's hands are doing to it.
 import math { tau }
 import shading { Vec2, cos, direction, mix, modulo, saturate, sin, smoothstep, vec2 }
+import ./glass/cold { cold_cells, only_heated_or_colored }
 import ./glass/flow
 import ./glass/heat
 import ./glass/piece { Piece }
@@ -57,18 +58,39 @@ pub fn Bench.pose(self) -> Pose {
 pub fn Bench.edges(self) -> List<Edge> { outline(@piece.cells, @pose()) }
 
 pub fn Bench.step(edit self, hands: Hands, seconds: F32) {
+  claim @piece.comes_from(old @piece)
+
+  // Whatever is cold once it has had this step's heat stays as it is, on the pipe or in an offcut.
+  spec ready = prepared(old self, hands, seconds)
+  claim only_heated_or_colored(old @piece.cells, ready.mended(old @piece))
+  claim @piece.comes_from(ready)
+  claim identical(cold_cells(@piece.mended(ready)), cold_cells(ready.cells))
+
+  presses = @prepare(hands, seconds)
+  angle = @tilt * steepest_tilt
+  load = Load { hang: sin(angle), down: direction(@turn) * cos(angle), spin: @spin, presses }
+  flow.step(edit @piece, load, seconds)
+}
+
+// The first half of a step, in which nothing flows.
+fn Bench.prepare(edit self, hands: Hands, seconds: F32) -> List<Press> {
+  claim @piece.comes_from(old @piece)
+  claim only_heated_or_colored(old @piece.cells, @piece.mended(old @piece))
+
   presses = @use_tool(hands, seconds)
   @follow(hands, seconds)
   @withdrawn = saturate(@withdrawn - seconds)
   heat.cool(edit @piece, seconds)
   if @carried > 0.7 { @reheat(seconds) }
   breathe(edit @piece, hands.is_blowing, seconds)
+  presses
+}
 
-  angle = @tilt * steepest_tilt
-  load = Load { hang: sin(angle), down: direction(@turn) * cos(angle), spin: @spin, presses }
-  flow.flow(edit @piece, load, seconds)
-  flow.redivide(edit @piece)
-  flow.tear(edit @piece)
+// The piece halfway through a step, for claims to speak of.
+fn prepared(bench: Bench, hands: Hands, seconds: F32) -> Piece {
+  var ready = copy bench
+  _ = ready.prepare(hands, seconds)
+  ready.piece
 }
 
 // This takes the place of `step` once the piece is off the pipe.
@@ -79,6 +101,8 @@ pub fn Bench.withdraw(edit self, seconds: F32) {
 
 // Some tools do their work at once. The others press on the wall, and leave the rest to its flow.
 fn Bench.use_tool(edit self, hands: Hands, seconds: F32) -> List<Press> {
+  claim only_heated_or_colored(old @piece.cells, @piece.mended(old @piece))
+
   if not hands.is_pressing { return [] }
   aim = hands.aim else return []
   edges = @edges()

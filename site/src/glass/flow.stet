@@ -15,8 +15,18 @@ pub const tearing_thickness: F32 = 0.06
 pub const longest_piece: F32 = 36
 pub const widest_bubble: F32 = 17.5
 
+pub fn step(edit piece: Piece, load: Load, seconds: F32) {
+  claim piece.comes_from(old piece)
+  claim identical(cold_cells(piece.mended(old piece)), cold_cells(old piece.cells))
+
+  flow(edit piece, load, seconds)
+  proof cold.staying_keeps_cold_cells(old piece.cells, piece.cells)
+  redivide(edit piece)
+  tear(edit piece)
+}
+
 // Moves the glass. Every force on the wall, and all glass that passes, comes through here.
-pub fn flow(edit piece: Piece, load: Load, seconds: F32) {
+fn flow(edit piece: Piece, load: Load, seconds: F32) {
   claim cold_glass_stayed(old piece.cells, piece.cells)
 
   stretch(edit piece, load, seconds)
@@ -25,7 +35,7 @@ pub fn flow(edit piece: Piece, load: Load, seconds: F32) {
 }
 
 // Splits the cells that have stretched and joins those that have shrunk, so curves stay smooth.
-pub fn redivide(edit piece: Piece) {
+fn redivide(edit piece: Piece) {
   claim identical(cold_cells(piece.cells), cold_cells(old piece.cells))
 
   rings = wall.measure(piece.cells)
@@ -59,7 +69,7 @@ fn halve(edit piece: Piece, k: Size, rings: [Ring]) {
 }
 
 // Lets the piece break where it can't hold, and whatever is beyond that falls as an offcut.
-pub fn tear(edit piece: Piece) {
+fn tear(edit piece: Piece) {
   at = breaking_point(wall.measure(piece.cells), piece.is_sealed()) else return
   if piece.cells.size > 1 { piece.cut(max(at, 1)) }
 }

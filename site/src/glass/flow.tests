@@ -8,9 +8,7 @@ const moment: F32 = 1.0 / 30.0
 fn run(edit piece: Piece, load: Load, seconds: Int, breath: Size = 0) {
   for _ in 0..seconds * 30 {
     piece.blow(breath)
-    flow(edit piece, load, moment)
-    redivide(edit piece)
-    tear(edit piece)
+    step(edit piece, load, moment)
   }
 }
 

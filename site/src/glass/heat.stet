@@ -10,8 +10,21 @@ const pipe_degrees: F32 = 450
 
 pub fn degrees(cell: Cell) -> F32 { F32(cell.heat) / 1000 }
 
+// Nothing has changed but the heat of the cells.
+spec fn only_heated(before: Piece, after: Piece) -> Bool {
+  after.gathered == before.gathered
+    and after.air == before.air
+    and identical(after.offcuts, before.offcuts)
+    and after.cells.size == before.cells.size
+    and every k, cell in before.cells {
+      identical(after.cells[k], Cell { ..cell, heat: after.cells[k].heat })
+    }
+}
+
 // Loses heat to the room and the pipe, and shares it between neighbors.
 pub fn cool(edit piece: Piece, seconds: F32) {
+  claim only_heated(old piece, piece)
+
   before = piece.cells.map(degrees)
   for k, ring in wall.measure(piece.cells) {
     here = before[k]
@@ -24,6 +37,8 @@ pub fn cool(edit piece: Piece, seconds: F32) {
 
 // Plays a fire on the piece. `strength` says how fiercely it reaches each cell, and a torch is 1.
 pub fn warm(edit piece: Piece, seconds: F32, strength: fn(Int) -> F32) {
+  claim only_heated(old piece, piece)
+
   for k, ring in wall.measure(piece.cells) {
     shortfall = flame_degrees - degrees(piece.cells[k])
     set_degrees(

@@ -148,12 +148,31 @@ pub fn Piece.merge(edit self, at: Size) {
 
 // ## Cutting
 
+// The wall as it would be if all that it has lost since it was `earlier` were put back.
+pub spec fn Piece.mended(self, earlier: Piece) -> [Cell] {
+  @cells[..] + fallen(@offcuts, earlier.offcuts.size)
+}
+
+// The latest offcut was the nearest to the pipe.
+spec fn fallen(offcuts: [Offcut], from: Size) -> [Cell] {
+  if offcuts.size <= from { return [] }
+  offcuts[offcuts.size - 1].cells[..] + fallen(offcuts[..offcuts.size - 1], from)
+}
+
+// This is the same gather as `earlier`, and the offcuts that it had then haven't changed.
+pub spec fn Piece.comes_from(self, earlier: Piece) -> Bool {
+  @gathered == earlier.gathered
+    and @offcuts.size >= earlier.offcuts.size
+    and every k, offcut in earlier.offcuts { identical(@offcuts[k], offcut) }
+}
+
 // Keeps this many cells on the pipe. The rest become an offcut, which opens the hollow.
 pub fn Piece.cut(edit self, keep: Size) {
   require 1 <= keep < @cells.size
   claim identical(@cells[..], (old @cells)[..keep]) and not @is_sealed()
   claim @offcuts.size == old @offcuts.size + 1
   claim identical(@offcuts[@offcuts.size - 1].cells[..], (old @cells)[keep..])
+  claim identical(@offcuts[@offcuts.size - 1].near_radius, @cells[keep - 1].shape.radius)
 
   @offcuts.push(Offcut { near_radius: @cells[keep - 1].shape.radius, cells: @cells[keep..] })
   @cells.truncate(keep)

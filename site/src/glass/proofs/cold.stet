@@ -34,3 +34,20 @@ proof fn soft_cells_skip(soft: [Cell], far: [Cell], radius: F32) {
 
   if soft.size > 0 { soft_cells_skip(soft[1..], far, soft[0].shape.radius) }
 }
+
+pub proof fn staying_keeps_cold_cells(before: [Cell], after: [Cell]) {
+  require cold_glass_stayed(before, after)
+  claim identical(cold_cells(before), cold_cells(after))
+
+  staying_from(before, after, collar_radius, collar_radius)
+}
+
+proof fn staying_from(before: [Cell], after: [Cell], radius: F32, new_radius: F32) {
+  require cold_glass_stayed(before, after)
+  require before.is_empty() or before[0].is_soft() or identical(radius, new_radius)
+  claim identical(cold_cells_from(before, radius), cold_cells_from(after, new_radius))
+
+  if before.size > 0 {
+    staying_from(before[1..], after[1..], before[0].shape.radius, after[0].shape.radius)
+  }
+}
