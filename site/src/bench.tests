@@ -1,7 +1,8 @@
 import random
-import ./glass/cell { Cell, glass_in }
+import ./glass/cell { Cell, Shape, glass_in }
 import ./glass/gather { gather }
-import ./glass/samples { even_globe, reach_of, width_of }
+import ./glass/piece { Offcut }
+import ./glass/samples { even_globe, globe, reach_of, width_of }
 
 fn after(take piece: Piece, hands: Hands, seconds: Int) -> Piece {
   var bench = Bench(piece)
@@ -152,4 +153,72 @@ test "without fire or shears, nothing changes a cold piece" {
   }
 
   expect bench.piece.cells.map(cell => Cell { ..cell, heat: 699_000 }) == even_globe(699).cells
+}
+
+// ## Partly set pieces
+
+// All that says where a cell's glass is.
+data Form { glass: Int, near_radius: F32, shape: Shape }
+
+fn forms_below(degrees: Int, piece: Piece) -> List<Form> {
+  on_pipe = Offcut { near_radius: wall.collar_radius, cells: piece.cells }
+  var forms = List<Form>()
+  for section in (piece.offcuts + [on_pipe]).reversed() {
+    var near_radius = section.near_radius
+    for cell in section.cells {
+      if cell.heat < degrees * 1000 {
+        forms.push(Form { glass: cell.glass, near_radius, shape: cell.shape })
+      }
+
+      near_radius = cell.shape.radius
+    }
+  }
+
+  forms
+}
+
+// Whether these all come among the others, in the same order.
+fn are_among(forms: [Form], others: [Form]) -> Bool {
+  var found = 0
+  for other in others {
+    if found < forms.size and forms[found] == other { found += 1 }
+  }
+
+  found == forms.size
+}
+
+test "the jacks and the paddle move the soft part of a piece, and leave the set part" {
+  // Each tool is held where the two parts meet, so that it bears on both.
+  (tool, border) = each((Tool.jacks, 14), (Tool.paddle, 27))
+  is_tip_set = each(false, true)
+  piece = globe(k => if (k >= border) == is_tip_set { 25 } else { 1100 }, _ => 1)
+  var worked = Bench(piece), left_alone = Bench(piece)
+  hands = using(tool, worked.edges()[border].place(1))
+  for _ in 0..30 {
+    worked.step(hands, 1.0 / 60.0)
+    left_alone.step(Hands {}, 1.0 / 60.0)
+  }
+
+  expect are_among(forms_below(700, piece), forms_below(700, worked.piece))
+  expect worked.piece.cells.map(cell => cell.shape)
+    != left_alone.piece.cells.map(cell => cell.shape)
+}
+
+test "whatever a visitor does to a partly set piece, no step moves its set glass" {
+  var rng = random.new(each(0..20))
+  bands =
+    List.filled_by(8, k => if k % 2 == 0 { 699 - rng.below(400) } else { 700 + rng.below(500) })
+  shift = rng.below(10)
+  var bench = Bench(globe(k => bands[(k + shift) / 5], _ => 0.7))
+  for _ in 0..8 {
+    hands = random_hands(edit rng)
+    for _ in 0..rng.below(120) {
+      before = copy bench.piece
+      bench.step(hands, 1.0 / 60.0)
+      expect are_among(forms_below(700, bench.piece), forms_below(2000, before))
+
+      // No fire warms a cell by 60 degrees in a step, so these can't have softened.
+      expect are_among(forms_below(640, before), forms_below(700, bench.piece))
+    }
+  }
 }
