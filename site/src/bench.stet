@@ -11,6 +11,8 @@ import ./outline { Edge, Pose, outline }
 import ./stage
 import ./tools { Tool }
 
+part proofs/bench
+
 pub const rolling_spin: F32 = 0.2
 const steepest_tilt: F32 = 1.25
 const lung_pascals: F32 = 3000
@@ -61,15 +63,18 @@ pub fn Bench.step(edit self, hands: Hands, seconds: F32) {
   claim @piece.comes_from(old @piece)
 
   // Whatever is cold once it has had this step's heat stays as it is, on the pipe or in an offcut.
-  spec ready = prepared(old self, hands, seconds)
+  spec ready = prepared(old self, hands, seconds).0.piece
   claim only_heated_or_colored(old @piece.cells, ready.mended(old @piece))
   claim @piece.comes_from(ready)
   claim identical(cold_cells(@piece.mended(ready)), cold_cells(ready.cells))
 
   presses = @prepare(hands, seconds)
+  flow.step(edit @piece, @load(presses), seconds)
+}
+
+fn Bench.load(self, take presses: List<Press>) -> Load {
   angle = @tilt * steepest_tilt
-  load = Load { hang: sin(angle), down: direction(@turn) * cos(angle), spin: @spin, presses }
-  flow.step(edit @piece, load, seconds)
+  Load { hang: sin(angle), down: direction(@turn) * cos(angle), spin: @spin, presses }
 }
 
 // The first half of a step, in which nothing flows.
@@ -84,13 +89,6 @@ fn Bench.prepare(edit self, hands: Hands, seconds: F32) -> List<Press> {
   if @carried > 0.7 { @reheat(seconds) }
   breathe(edit @piece, hands.is_blowing, seconds)
   presses
-}
-
-// The piece halfway through a step, for claims to speak of.
-fn prepared(bench: Bench, hands: Hands, seconds: F32) -> Piece {
-  var ready = copy bench
-  _ = ready.prepare(hands, seconds)
-  ready.piece
 }
 
 // This takes the place of `step` once the piece is off the pipe.
