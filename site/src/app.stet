@@ -7,7 +7,7 @@ import widgets/tooltips { Tooltips }
 import ./controls { Controls }
 import ./draw/scene
 import ./keys
-import ./readout { Figures, Readout }
+import ./readout { Readout }
 import ./visitor
 import ./world { World }
 
@@ -91,7 +91,7 @@ view Page() {
     } else {
       <div class="placard">
         <h1>"Blowing a Glass Bubble"</h1>
-        <Readout figures={Figures.of(@studio.bench.piece)}/>
+        <Readout figures={@studio.figures()}/>
       </div>
       <div class="dock">
         <p class="caption">

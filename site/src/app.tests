@@ -163,6 +163,21 @@ test "a cut opens the hollow and drops an offcut, and the weights still add up" 
   expect grams(in_piece) + grams(in_offcuts) == grams(gathered)
 }
 
+test "the weights on the page add up after each of several cuts of a bubble" {
+  set_time_limit(480s)
+  tab = open_studio()
+  blow_for(tab, 3s)
+  var fallen = 0
+  for at in [vec2(3, 2), vec2(-2, 2), vec2(-7, 2)] {
+    use_tool(tab, "Cut", at, 0s)
+    let_pass(tab, 500ms)
+    [gathered, in_piece, in_offcuts] =
+      tab.texts(css(".weight")).map(text => grams(text)) else panic("three weights")
+    expect gathered == 2189 and in_piece + in_offcuts == 2189 and in_offcuts > fallen
+    fallen = in_offcuts
+  }
+}
+
 test "a shelved piece stands in the window in its own color, and a fresh gather follows it" {
   set_time_limit(480s)
   tab = open_studio()

@@ -2,6 +2,7 @@
 import shading { Camera2d }
 import ./advice { advice }
 import ./bench { Bench, Hands }
+import ./figures { Figures }
 import ./gaffer { Gaffer, gather_for, make }
 import ./glass/gather { gather }
 import ./scraps { Scrap }
@@ -30,6 +31,8 @@ pub type World {
   aspect: F32 = 1.6,
   time: F64 = 0.0,
 }
+  // Every gather is whole grams, or the weights on the page wouldn't add up.
+  claim @bench.piece.gathered % 1_000_000 == 0
 
 pub fn World.new() -> World {
   var world = World { bench: Bench(gather()) }
@@ -48,6 +51,13 @@ pub fn World.camera(self) -> Camera2d { stage.camera(@aspect, @bench.reheating()
 
 // The time for flickers and ripples. It starts over each hour, before an F32 would get too coarse.
 pub fn World.clock(self) -> F32 { F32(@time.floor_mod(3600.0)) }
+
+pub fn World.figures(self) -> Figures {
+  claim result.grams_in_piece + result.grams_in_offcuts == result.grams_gathered
+  claim result.grams_gathered * 1_000_000 == @bench.piece.gathered
+
+  Figures.of(@bench.piece)
+}
 
 pub fn World.caption(self) -> Text {
   if @shelf.on_show() is some(vessel) {

@@ -1,7 +1,7 @@
 // A gather is the lump that comes out of the furnace on the pipe, with a small hollow inside it.
 import math { pi }
 import shading { Vec2, cos, mix, sin, smoothstep, vec2 }
-import ./cell { Cell, Shape }
+import ./cell { Cell, Shape, weight }
 import ./piece { Piece }
 import ./wall { collar_radius }
 
@@ -10,8 +10,12 @@ const dome_cells = 12
 
 // A `size` of 1 gives a little over two kilograms.
 pub fn gather(size: F32 = 1) -> Piece {
+  claim result.gathered % 1_000_000 == 0 and result.is_sealed()
+
   var cells = List<Cell>(), near = vec2(0, collar_radius)
   for edge in 1..=neck_cells + dome_cells {
+    invariant weight(cells) % 1_000_000 == 0
+
     far = teardrop(edge, size)
 
     // The steel chills the glass nearest to it, which is also the thinnest.
