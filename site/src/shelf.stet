@@ -93,12 +93,24 @@ fn Vessel.step(edit self, slot: stage.Slot, seconds: F32) {
 // The newest piece is the last.
 pub type Shelf { pub readonly vessels: List<Vessel> }
   claim @vessels.size <= stage.slot_count
+  claim visitors_in(@vessels).size <= 7
+
+spec fn visitors_in(vessels: [Vessel]) -> [Vessel] {
+  vessels.filter(vessel => vessel.maker == :visitor)
+}
 
 pub fn Shelf.new() -> Shelf { Shelf { vessels: [] } }
 
 // A full shelf gives up the gaffer's oldest piece. The visitor's can fill all the slots but one, so
 // there always is such a piece, and only the visitor's own work can push theirs off.
 pub fn Shelf.add(edit self, take vessel: Vessel) {
+  claim never panics
+  claim @vessels.size <= 8 and @vessels.size >= max(old @vessels.size, 1)
+  claim identical(@vessels[@vessels.size - 1], vessel)
+  spec yours = visitors_in(old @vessels)
+  claim if vessel.maker == :gaffer { identical(visitors_in(@vessels), yours) }
+  claim if vessel.maker == :visitor { visitors_in(@vessels).size == min(yours.size + 1, 7) }
+
   visitors = @vessels.count(other => other.maker == :visitor)
   is_visitors_limit = vessel.maker == :visitor and visitors == stage.slot_count - 1
   if is_visitors_limit or @vessels.size == stage.slot_count {
