@@ -129,6 +129,16 @@ test "whatever a visitor does, the glass is all there and has a sensible shape" 
   }
 }
 
+// In this session, an opened gather is hung and torched for so long that its lip grew to 12 cm.
+test "glass doesn't pile up without limit at a hanging lip" {
+  var rng = random.new(285), bench = Bench(gather(0.95 + F32(rng.below(11)) / 100))
+  for _ in 0..3 {
+    hands = random_hands(edit rng)
+    for _ in 0..rng.below(2000) { bench.step(hands, 1.0 / 60.0) }
+    expect wall.measure(bench.piece.cells).all(ring => ring.thickness < 8)
+  }
+}
+
 test "whatever else a visitor does, breath makes no difference to an opened piece" {
   var rng = random.new(each(0..10)), piece = even_globe(1000)
   piece.cut(29)

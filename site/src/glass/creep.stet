@@ -1,6 +1,6 @@
 // Glass creeps from cell to cell: out of thick places into thin ones, down a hanging piece, and
 // toward the rim of a spinning one. The hotter two neighbors are, the more passes between them.
-import shading { clamp }
+import shading { clamp, smoothstep }
 import ./cold { cold_glass_stayed }
 import ./piece { Piece }
 import ./stretch { Load }
@@ -26,6 +26,9 @@ fn current(ring: Ring, next: Ring, load: Load) -> F32 {
   // Surface tension does the leveling, so it hardly moves a thick wall.
   leveling = 8 * (ring.thickness - next.thickness) / thickness / (1 + 6 * thickness.powi(2))
   falling = 0.1 * load.hang * step.x + 0.02 * load.spin.powi(2) * ring.far.y * step.y
-  share = (leveling + falling) * min(ring.fluidity, next.fluidity)
+
+  // Nothing creeps on from a lip, so glass would pile up there if a thick cell kept taking more.
+  room = smoothstep(6.5, 5, if falling > 0 { next.thickness } else { ring.thickness })
+  share = (leveling + falling * room) * min(ring.fluidity, next.fluidity)
   clamp(share, -2, 2) * min(ring.volume, next.volume)
 }
