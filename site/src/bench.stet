@@ -93,6 +93,8 @@ fn Bench.prepare(edit self, hands: Hands, seconds: F32) -> List<Press> {
 
 // This takes the place of `step` once the piece is off the pipe.
 pub fn Bench.withdraw(edit self, seconds: F32) {
+  claim identical(@piece, old @piece)
+
   @follow(Hands { tool: @hands.tool }, seconds)
   @withdrawn = saturate(@withdrawn + seconds)
 }

@@ -33,6 +33,7 @@ pub type World {
 }
   // Every gather is whole grams, or the weights on the page wouldn't add up.
   claim @bench.piece.gathered % 1_000_000 == 0
+  claim @scraps.size <= @bench.piece.offcuts.size
 
 pub fn World.new() -> World {
   var world = World { bench: Bench(gather()) }
@@ -69,6 +70,8 @@ pub fn World.caption(self) -> Text {
 
 // `hands` are the visitor's, and count for nothing while the gaffer has the pipe.
 pub fn World.step(edit self, hands: Hands, seconds: F32) {
+  claim @scraps.size == @bench.piece.offcuts.size
+
   @time += seconds
   if @is_between_pieces { @change_over(seconds) } else { @work(hands, seconds) }
   @shelf.step(@camera(), seconds)

@@ -1,4 +1,5 @@
 import shading { vec2 }
+import ./glass/cell { glass_in }
 
 fn visited() -> World {
   var world = World()
@@ -20,6 +21,22 @@ test "each offcut falls, and comes to rest on the floor" {
 
   expect world.scraps.size == 2
   expect world.scraps.all(scrap => scrap.lowest().is_near(stage.floor_y, 0.2))
+
+  // Each scrap is drawn with its own offcut's glass, at 2.5 grams to the cubic centimeter.
+  for k, scrap in world.scraps {
+    grams = F32(glass_in(world.bench.piece.offcuts[k].cells)) / 1e6
+    expect (scrap.edges[scrap.edges.size - 1].grain * 2.5).is_near(grams, 0.01)
+  }
+}
+
+test "a fresh gather has a swept floor, and isn't yet the visitor's work" {
+  var world = visited()
+  run(edit world, Hands { tool: :shears, aim: vec2(-5, 2), is_pressing: true }, 1)
+  expect world.scraps.size == 1
+  world.start_over()
+  expect world.scraps.is_empty() and world.figures().grams_in_offcuts == 0
+  world.hand_to_gaffer()
+  expect world.shelf.vessels.size == 5
 }
 
 test "left alone, the gaffer fills the shelf and carries on" {
