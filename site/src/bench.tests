@@ -1,4 +1,5 @@
 import random
+import ./colors { Color }
 import ./glass/cell { Cell, Shape, glass_in }
 import ./glass/gather { gather }
 import ./glass/piece { Offcut }
@@ -19,6 +20,7 @@ test "a gather that's only rolled keeps its shape" {
 test "five seconds of breath make a bubble twice the width of the gather" {
   blown = after(gather(), Hands { is_blowing: true }, 5)
   expect blown.is_sealed() and width_of(blown) > 2 * width_of(gather())
+  expect wall.measure(blown.cells).all(ring => ring.length < 1)
 }
 
 test "a cold bubble holds the lungs' pressure until they stop, and doesn't grow" {
@@ -67,6 +69,13 @@ test "color goes on in a band, and only takes on soft glass" {
   expect after(even_globe(600), hands, 1).cells.all(cell => cell.stain.dye.r == 0)
 }
 
+test "lace lies over a color, whichever goes on first" {
+  (first, second) = each((Color.ruby, Color.lace), (Color.lace, Color.ruby))
+  banded = after(even_globe(850), using(:color(first), vec2(-5, 10)), 1)
+  stain = after(banded, using(:color(second), vec2(-5, 10)), 1).cells[14].stain
+  expect stain.dye.g > 4 and stain.lace > 0.95
+}
+
 test "the jacks make a waist, but never close it" {
   pinched = after(even_globe(1100), using(:jacks, vec2(-7, 2)), 10)
   waist = wall.measure(pinched.cells).filter(ring => 5 < ring.far.x < 7)
@@ -84,6 +93,12 @@ test "the shears cut once for each press, and not when they're out of reach" {
   cut = after(even_globe(900), using(:shears, vec2(-1, 2)), 1)
   expect cut.offcuts.size == 1 and reach_of(cut).is_near(12, 0.5)
   expect after(even_globe(900), using(:shears, vec2(20, 2)), 1).is_sealed()
+}
+
+test "a cut leaves a real opening, and a stub on the pipe, even in set glass" {
+  (x, kept) = each((F32(-14), 4), (F32(4), 29))
+  cut = after(even_globe(each(500, 1100)), using(:shears, vec2(x, 2)), 1)
+  expect cut.offcuts[0].cells.size == 30 - kept and cut.cells[cut.cells.size - 1].shape.radius > 0.5
 }
 
 test "leaning on the paddle doesn't crush a gather" {

@@ -139,3 +139,21 @@ test "a bubble that's blown until it bursts gives way in its thinner half, or it
   burst = piece.offcuts.first() else panic("it never burst")
   expect (piece.gathered - glass_in(burst.cells) > near_half) == is_tip_weaker
 }
+
+// ## Redividing
+
+test "splitting and joining cells keeps a wall's size, thickness and droop" {
+  (radius, count) = each((F32(12), 60), (F32(2.5), 16))
+  var piece = globe(_ => 1000, _ => 0.5, radius: radius)
+  for k in 0..30 {
+    piece.reshape(k, Shape { ..piece.cells[k].shape, bend: vec2(0.01, 0) })
+  }
+
+  reach = reach_of(piece)
+  redivide(edit piece)
+
+  expect piece.cells.size == count
+  expect reach_of(piece).is_near(reach, 0.001) and width_of(piece).is_near(radius, 0.02)
+  expect droop_of(piece).is_near(0.3, 0.0001)
+  expect wall.measure(piece.cells).all(ring => ring.thickness.is_near(0.5, 0.005))
+}
