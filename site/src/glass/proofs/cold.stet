@@ -24,7 +24,11 @@ pub proof fn soft_cells_swap(near: [Cell], soft: [Cell], other: [Cell], far: [Ce
 
   cold_cells_join(near, soft + far, collar_radius)
   cold_cells_join(near, other + far, collar_radius)
+
+  // Neither stretch adds a cold cell.
   soft_cells_skip(soft, far, lip_of(near, collar_radius))
+
+  // Both leave the far cells beginning at the same radius.
   soft_cells_skip(other, far, lip_of(near, collar_radius))
 }
 
@@ -38,16 +42,4 @@ proof fn soft_cells_skip(soft: [Cell], far: [Cell], radius: F32) {
 pub proof fn staying_keeps_cold_cells(before: [Cell], after: [Cell]) {
   require cold_glass_stayed(before, after)
   claim identical(cold_cells(before), cold_cells(after))
-
-  staying_from(before, after, collar_radius, collar_radius)
-}
-
-proof fn staying_from(before: [Cell], after: [Cell], radius: F32, new_radius: F32) {
-  require cold_glass_stayed(before, after)
-  require before.is_empty() or before[0].is_soft() or identical(radius, new_radius)
-  claim identical(cold_cells_from(before, radius), cold_cells_from(after, new_radius))
-
-  if before.size > 0 {
-    staying_from(before[1..], after[1..], before[0].shape.radius, after[0].shape.radius)
-  }
 }
