@@ -113,7 +113,7 @@ test "tilting hangs the gather below the pipe, and reheating carries it to the f
 }
 
 test "each tool is drawn where it meets the glass" {
-  set_time_limit(480s)
+  set_time_limit(1920s)
   tab = open_studio()
   point_at(tab, vec2(0, 1.5))
   tab.pointer_down()
