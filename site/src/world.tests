@@ -71,3 +71,31 @@ test "a piece that was only spun is still the visitor's work" {
   world.hand_to_gaffer()
   expect world.shelf.vessels.last()?.maker == :visitor
 }
+
+// ## The visitor's pieces
+
+// The visitor has shelved this many bubbles, each wider than the last.
+fn with_bubbles(count: Int) -> World {
+  var world = visited()
+  for k in 1..=count {
+    for _ in 0..10 * k { world.step(Hands { is_blowing: true }, 1.0 / 30.0) }
+    world.finish()
+    run(edit world, Hands {}, 5)
+  }
+
+  world
+}
+
+fn widths_of_yours(world: World) -> List<F32> {
+  world.shelf.vessels
+    .filter(vessel => vessel.maker == :visitor)
+    .filter_map(vessel => vessel.edges.map(edge => edge.radius).max())
+}
+
+test "walking away from a warmed lump doesn't cost a visitor one of their seven pieces" {
+  var world = with_bubbles(7)
+  before = widths_of_yours(world)
+  run(edit world, Hands { aim: vec2(-5, 2), is_pressing: true }, 1)
+  run(edit world, Hands {}, 95)
+  expect before.size == 7 and widths_of_yours(world) == before
+}
