@@ -1,6 +1,7 @@
 // Finished pieces. Each is held up to cool, and then takes its place on the shelf in the window.
 import math { pi, tau }
 import shading { Camera2d, Vec2, mix, modulo, smoothstep, vec2 }
+import ./glass/cell { Cell }
 import ./glass/heat
 import ./glass/piece { Piece }
 import ./glass/wall
@@ -31,8 +32,12 @@ pub fn Form.of(piece: Piece) -> Form {
 
 pub type Maker = visitor | gaffer
 
+// A piece as it came off the pipe. `turn` is how far the pipe had turned, which shows in a droop.
+pub data Keepsake { form: Form, cells: List<Cell>, turn: F32 }
+
+// A keepsake in the room, where it cools, turns and moves to its place.
 pub type Vessel {
-  pub readonly form: Form,
+  pub readonly keepsake: Keepsake,
   pub readonly maker: Maker,
   pub readonly edges: List<Edge>,
   pub readonly placement: Placement,
@@ -43,7 +48,7 @@ pub type Vessel {
 // The piece as it comes off a pipe that's in this pose.
 pub fn Vessel.new(piece: Piece, pose: Pose, maker: Maker) -> Vessel {
   Vessel {
-    form: Form.of(piece),
+    keepsake: Keepsake { form: Form.of(piece), cells: piece.cells, turn: pose.turn },
     maker,
     edges: outline(piece.cells, Pose { at: Vec2.zero(), turn: pose.turn }),
     placement: Placement { at: pose.at, angle: pose.angle },
@@ -60,7 +65,7 @@ pub fn Vessel.limelight(self) -> F32 {
 
 // Stands the piece upright on `foot`, as large as will fit in `room`.
 fn Vessel.standing(self, foot: Vec2, room: Vec2, largest: F32) -> Placement {
-  upright = Placement { angle: @form.angle, lean: @form.lean, wholeness: 1 }
+  upright = Placement { angle: @keepsake.form.angle, lean: @keepsake.form.lean, wholeness: 1 }
   box = bounds(@edges, upright)
   size = box.bottom_right - box.top_left
   scale = min(largest, min(room.x / size.x, room.y / size.y))
@@ -101,6 +106,16 @@ spec fn visitors_in(vessels: [Vessel]) -> [Vessel] {
 
 pub fn Shelf.new() -> Shelf { Shelf { vessels: [] } }
 
+// All the pieces that the visitor had `earlier` are still here, just as they were made.
+pub spec fn Shelf.keeps_yours(self, earlier: Shelf) -> Bool {
+  (now, then) = (keepsakes_in(@vessels), keepsakes_in(earlier.vessels))
+  now.size >= then.size and identical(now[..then.size], then)
+}
+
+spec fn keepsakes_in(vessels: [Vessel]) -> [Keepsake] {
+  visitors_in(vessels).map(vessel => vessel.keepsake)
+}
+
 // A full shelf gives up the gaffer's oldest piece. The visitor's can fill all the slots but one, so
 // there always is such a piece, and only the visitor's own work can push theirs off.
 pub fn Shelf.add(edit self, take vessel: Vessel) {
@@ -126,6 +141,8 @@ pub fn Shelf.add(edit self, take vessel: Vessel) {
 pub fn Shelf.on_show(self) -> read Vessel? { @vessels.last_where(vessel => vessel.is_on_show()) }
 
 pub fn Shelf.step(edit self, camera: Camera2d, seconds: F32) {
+  claim identical(keepsakes_in(@vessels), keepsakes_in(old @vessels))
+
   for k in 0..@vessels.size {
     @vessels[k].step(stage.slot(k, @vessels.size, camera), seconds)
   }

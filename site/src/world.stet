@@ -62,7 +62,7 @@ pub fn World.figures(self) -> Figures {
 
 pub fn World.caption(self) -> Text {
   if @shelf.on_show() is some(vessel) {
-    return "The {vessel.form.name} cools, and goes on the shelf."
+    return "The {vessel.keepsake.form.name} cools, and goes on the shelf."
   }
 
   if @gaffer is some(gaffer) { gaffer.words() } else { advice(@bench.piece, @bench.hands) }
@@ -71,6 +71,7 @@ pub fn World.caption(self) -> Text {
 // `hands` are the visitor's, and count for nothing while the gaffer has the pipe.
 pub fn World.step(edit self, hands: Hands, seconds: F32) {
   claim @scraps.size == @bench.piece.offcuts.size
+  claim @shelf.keeps_yours(old @shelf)
 
   @time += seconds
   if @is_between_pieces { @change_over(seconds) } else { @work(hands, seconds) }
@@ -101,6 +102,8 @@ pub fn World.hand_to_visitor(edit self) { (@gaffer, @idle_seconds) = (none, 0) }
 
 // The gaffer shelves the visitor's work, if they've done any, and starts on a new piece.
 pub fn World.hand_to_gaffer(edit self) {
+  claim @shelf.keeps_yours(old @shelf)
+
   if @gaffer is not none { return }
   if @is_touched { @finish() }
   @gaffer = Gaffer(@recipe_number)

@@ -42,7 +42,7 @@ test "a fresh gather has a swept floor, and isn't yet the visitor's work" {
 test "left alone, the gaffer fills the shelf and carries on" {
   var world = World()
   run(edit world, Hands {}, 130)
-  expect world.shelf.vessels.map(vessel => vessel.form.name).join(" ")
+  expect world.shelf.vessels.map(vessel => vessel.keepsake.form.name).join(" ")
     == "bottle bowl bottle vase plate bottle bowl bottle"
 }
 
