@@ -2,14 +2,19 @@
 import browser
 import gpu
 import graphics
+import widgets/dialog
 import widgets/shortcuts
 import widgets/tooltips { Tooltips }
 import ./controls { Controls }
 import ./draw/scene
 import ./keys
 import ./readout { Readout }
+import ./shelf { Shelf }
 import ./visitor
 import ./world { World }
+
+// A visitor's piece only leaves the shelf if they've agreed to it.
+claim before Shelf.give_up_your_oldest(_) { dialog.confirm returned true }
 
 const step_seconds = 1.0 / 60.0
 
@@ -31,8 +36,12 @@ task find_gpu {
   }
 }
 
+// The glass waits while the visitor is asked a question.
 task play {
-  run while @has_gpu == true and @screen is some(canvas)
+  run while @has_gpu == true
+    and not finish.running
+    and not watch_gaffer.running
+    and @screen is some(canvas)
 
   var last_frame = await Window.next_frame(), unspent = step_seconds / 4.0
   loop {
@@ -53,10 +62,33 @@ task play {
   }
 }
 
-fn finish() {
+// Returns whether the visitor has made room on the shelf.
+fn ask_for_room() -> Bool {
+  has_agreed = await dialog.confirm(
+    "Give up your oldest piece?",
+    detail: "The shelf holds seven of yours, so this one would take its place.",
+    accept: "Give it up",
+    decline: "Keep it",
+    is_destructive: true,
+  )
+  if has_agreed { @studio.make_room() }
+  has_agreed
+}
+
+action finish() {
+  skip if running
+
   @studio.hand_to_visitor()
+  if @studio.needs_room() and not await ask_for_room() { return }
   @studio.finish()
   visitor.steady_pipe()
+}
+
+action watch_gaffer() {
+  skip if running
+
+  if @studio.gaffer_needs_room() and not await ask_for_room() { return }
+  @studio.hand_to_gaffer()
 }
 
 fn start_over() {
@@ -97,7 +129,7 @@ view Page() {
         <p class="caption">
           <span role="status">{@studio.caption()}</span>
           if @studio.gaffer is none {
-            <button class="link" on.click={@studio.hand_to_gaffer()}>"Watch the gaffer"</button>
+            <button class="link" on.click={watch_gaffer()}>"Watch the gaffer"</button>
           } else {
             <button class="link" on.click={start_over()}>"Try it yourself"</button>
           }
@@ -113,5 +145,6 @@ view Page() {
       </div>
     }
     <Tooltips/>
+    <dialog.ConfirmDialog/>
   </main>
 }

@@ -197,6 +197,34 @@ test "a shelved piece stands in the window in its own color, and a fresh gather 
   expect is_molten(color_at(tab, vec2(-6.5, -2)))
 }
 
+fn shelve_gathers(tab: BrowserTab, count: Int) {
+  for _ in 0..count {
+    tab.click("Shelve")
+    let_pass(tab, 4500ms)
+  }
+}
+
+test "a visitor with seven pieces is asked before an eighth is shelved, and the glass waits" {
+  set_time_limit(480s)
+  tab = open_studio()
+  shelve_gathers(tab, 7)
+  for button in ["Shelve", "Watch the gaffer"] {
+    blow_for(tab, 1s)
+    tab.click(button)
+    figures = tab.texts(css("dd"))
+    wait(2s)
+    expect tab.is_visible("Give up your oldest piece?")
+    tab.click("Keep it")
+    expect figures.size == 6 and tab.texts(css("dd")) == figures
+    expect not tab.is_visible("The flask cools, and goes on the shelf.")
+
+    tab.click(button)
+    tab.click("Give it up")
+    expect tab.is_visible("The flask cools, and goes on the shelf.")
+    wait(5s)
+  }
+}
+
 // The light that a pixel's channel stands for, before the film and the screen squeezed it.
 fn light_of(level: Int) -> F64 { -(1.0 - (F64(level) / 255.0).pow(2.2)).ln() }
 

@@ -98,50 +98,58 @@ fn Vessel.step(edit self, slot: stage.Slot, seconds: F32) {
 // The newest piece is the last.
 pub type Shelf { pub readonly vessels: List<Vessel> }
   claim @vessels.size <= stage.slot_count
-  claim visitors_in(@vessels).size <= 7
+  claim yours_in(@vessels).size <= 7
 
-spec fn visitors_in(vessels: [Vessel]) -> [Vessel] {
-  vessels.filter(vessel => vessel.maker == :visitor)
+// The visitor's pieces, from the oldest.
+pub spec fn yours_in(vessels: [Vessel]) -> [Keepsake] {
+  vessels.filter(vessel => vessel.maker == :visitor).map(vessel => vessel.keepsake)
+}
+
+// All the pieces that the visitor had `earlier` are still here, just as they were made.
+pub spec fn Shelf.keeps_yours(self, earlier: Shelf) -> Bool {
+  (now, then) = (yours_in(@vessels), yours_in(earlier.vessels))
+  now.size >= then.size and identical(now[..then.size], then)
 }
 
 pub fn Shelf.new() -> Shelf { Shelf { vessels: [] } }
 
-// All the pieces that the visitor had `earlier` are still here, just as they were made.
-pub spec fn Shelf.keeps_yours(self, earlier: Shelf) -> Bool {
-  (now, then) = (keepsakes_in(@vessels), keepsakes_in(earlier.vessels))
-  now.size >= then.size and identical(now[..then.size], then)
+// The visitor's pieces can fill all the slots but one, so the gaffer's always have somewhere to go.
+pub fn Shelf.has_room_for(self, maker: Maker) -> Bool {
+  claim result == (maker == :gaffer or yours_in(@vessels).size < 7)
+
+  maker == :gaffer or @vessels.count(vessel => vessel.maker == :visitor) < stage.slot_count - 1
 }
 
-spec fn keepsakes_in(vessels: [Vessel]) -> [Keepsake] {
-  visitors_in(vessels).map(vessel => vessel.keepsake)
-}
-
-// A full shelf gives up the gaffer's oldest piece. The visitor's can fill all the slots but one, so
-// there always is such a piece, and only the visitor's own work can push theirs off.
+// A full shelf gives up the gaffer's oldest piece.
 pub fn Shelf.add(edit self, take vessel: Vessel) {
+  proved require @has_room_for(vessel.maker)
   claim never panics
   claim @vessels.size <= 8 and @vessels.size >= max(old @vessels.size, 1)
   claim identical(@vessels[@vessels.size - 1], vessel)
-  spec yours = visitors_in(old @vessels)
-  claim if vessel.maker == :gaffer { identical(visitors_in(@vessels), yours) }
-  claim if vessel.maker == :visitor { visitors_in(@vessels).size == min(yours.size + 1, 7) }
+  spec yours = yours_in(old @vessels)
+  claim if vessel.maker == :gaffer { identical(yours_in(@vessels), yours) }
+  claim if vessel.maker == :visitor { identical(yours_in(@vessels), yours + [vessel.keepsake]) }
 
-  visitors = @vessels.count(other => other.maker == :visitor)
-  is_visitors_limit = vessel.maker == :visitor and visitors == stage.slot_count - 1
-  if is_visitors_limit or @vessels.size == stage.slot_count {
-    loser: Maker = if is_visitors_limit { :visitor } else { :gaffer }
+  if @vessels.size == stage.slot_count {
     _ = @vessels.remove(
-      @vessels.find_where(other => other.maker == loser) else panic("nothing to give up")
+      @vessels.find_where(other => other.maker == :gaffer) else panic("nothing to give up")
     )
   }
 
   @vessels.push(vessel)
 }
 
+pub fn Shelf.give_up_your_oldest(edit self) {
+  spec yours = yours_in(old @vessels)
+  claim identical(yours_in(@vessels), yours[min(1, yours.size)..])
+
+  _ = @vessels.remove(@vessels.find_where(vessel => vessel.maker == :visitor) else return)
+}
+
 pub fn Shelf.on_show(self) -> read Vessel? { @vessels.last_where(vessel => vessel.is_on_show()) }
 
 pub fn Shelf.step(edit self, camera: Camera2d, seconds: F32) {
-  claim identical(keepsakes_in(@vessels), keepsakes_in(old @vessels))
+  claim identical(yours_in(@vessels), yours_in(old @vessels))
 
   for k in 0..@vessels.size {
     @vessels[k].step(stage.slot(k, @vessels.size, camera), seconds)

@@ -30,7 +30,11 @@ test "each part of a shelved piece keeps its own thickness" {
 
 test "the gaffer never pushes a visitor's piece off the shelf" {
   var shelf = Shelf()
-  for k in 0..9 { shelf.add(numbered(k, :visitor)) }
+  for k in 0..9 {
+    if k >= 7 { shelf.give_up_your_oldest() }
+    shelf.add(numbered(k, :visitor))
+  }
+
   for k in 9..12 { shelf.add(numbered(k, :gaffer)) }
   expect shelf.vessels.map(vessel => vessel.turn) == [2, 3, 4, 5, 6, 7, 8, 11]
 }

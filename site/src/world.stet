@@ -6,7 +6,7 @@ import ./figures { Figures }
 import ./gaffer { Gaffer, gather_for, make }
 import ./glass/gather { gather }
 import ./scraps { Scrap }
-import ./shelf { Shelf, Vessel }
+import ./shelf { Maker, Shelf, Vessel, yours_in }
 import ./sparks { Sparks }
 import ./stage
 
@@ -100,20 +100,59 @@ fn World.work(edit self, hands: Hands, seconds: F32) {
 // The visitor carries on with whatever is on the pipe.
 pub fn World.hand_to_visitor(edit self) { (@gaffer, @idle_seconds) = (none, 0) }
 
-// The gaffer shelves the visitor's work, if they've done any, and starts on a new piece.
+fn World.maker(self) -> Maker {
+  if @gaffer is none { :visitor } else { :gaffer }
+}
+
+// There's a piece on the pipe, and it can't be shelved unless the visitor gives up one of theirs.
+pub fn World.needs_room(self) -> Bool {
+  not @is_between_pieces and not @shelf.has_room_for(@maker())
+}
+
+pub fn World.gaffer_needs_room(self) -> Bool { @is_touched and @needs_room() }
+
+pub fn World.make_room(edit self) {
+  if @needs_room() { @shelf.give_up_your_oldest() }
+}
+
+// The gaffer shelves the visitor's work, if they've done any, and starts on a new piece. If there's
+// no room for it, the pipe stays with the visitor.
 pub fn World.hand_to_gaffer(edit self) {
   claim @shelf.keeps_yours(old @shelf)
+  claim if old (@gaffer is none and @is_touched and not @is_between_pieces) {
+    if yours_in(old @shelf.vessels).size < 7 {
+      @has_shelved(old self)
+    } else {
+      identical(self, old self)
+    }
+  }
 
-  if @gaffer is not none { return }
+  if @gaffer is not none or @gaffer_needs_room() { return }
   if @is_touched { @finish() }
   @gaffer = Gaffer(@recipe_number)
   @start_over()
 }
 
-// Takes the piece off the pipe, for the shelf.
+// The visitor has one more piece than `earlier`, which is the one that was on the pipe then.
+spec fn World.has_shelved(self, earlier: World) -> Bool {
+  yours = yours_in(@shelf.vessels)
+  yours.size == yours_in(earlier.shelf.vessels).size + 1
+    and identical(yours[yours.size - 1].cells, earlier.bench.piece.cells)
+}
+
+// Takes the piece off the pipe for the shelf, if there's room for it.
 pub fn World.finish(edit self) {
-  if @is_between_pieces { return }
-  @shelf.add(Vessel(@bench.piece, @bench.pose(), if @gaffer is none { :visitor } else { :gaffer }))
+  claim @shelf.keeps_yours(old @shelf)
+  claim if old (@gaffer is none and not @is_between_pieces) {
+    if yours_in(old @shelf.vessels).size < 7 {
+      @has_shelved(old self)
+    } else {
+      identical(self, old self)
+    }
+  }
+
+  if @is_between_pieces or @needs_room() { return }
+  @shelf.add(Vessel(@bench.piece, @bench.pose(), @maker()))
   @is_between_pieces = true
 }
 

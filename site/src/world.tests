@@ -99,3 +99,12 @@ test "walking away from a warmed lump doesn't cost a visitor one of their seven 
   run(edit world, Hands {}, 95)
   expect before.size == 7 and widths_of_yours(world) == before
 }
+
+test "a visitor who makes room gives up their oldest piece, and only if they have seven" {
+  count = each(6, 7)
+  var world = with_bubbles(count)
+  before = widths_of_yours(world)
+  world.make_room()
+  world.finish()
+  expect widths_of_yours(world).size == 7 and widths_of_yours(world)[..6] == before[count - 6..]
+}
