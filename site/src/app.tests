@@ -197,6 +197,18 @@ test "a shelved piece stands in the window in its own color, and a fresh gather 
   expect is_molten(color_at(tab, vec2(-6.5, -2)))
 }
 
+test "a shelved piece is still there after a reload" {
+  set_time_limit(480s)
+  tab = open_studio()
+  use_tool(tab, "Emerald", vec2(-6, -3), 1s)
+  blow_for(tab, 3s)
+  tab.click("Shelve")
+  tab.reload()
+  look(tab)
+  band = color_at(tab, vec2(40, -23.5))
+  expect band.g > band.r + 80
+}
+
 fn shelve_gathers(tab: BrowserTab, count: Int) {
   for _ in 0..count {
     tab.click("Shelve")
