@@ -209,6 +209,31 @@ test "a shelved piece is still there after a reload" {
   expect band.g > band.r + 80
 }
 
+fn has_band(tab: BrowserTab, slot: Int, is_its_color: fn(TestColor) -> Bool) -> Bool {
+  foot = stage.slot(slot, stage.slot_count, stage.camera(1.6)).foot
+  List.filled_by(10, k => foot - vec2(0, F32(k + 2))).any(at => is_its_color(color_at(tab, at)))
+}
+
+test "the next visit has every piece, however it was shelved and in whichever tab" {
+  set_time_limit(960s)
+  (one, other) = (open_studio(), open_studio())
+  use_tool(one, "Ruby", vec2(-6, -3), 1s)
+  use_tool(other, "Emerald", vec2(-6, -3), 1s)
+  one.click("Shelve")
+  other.click("Watch the gaffer")
+  other.close()
+  let_pass(one, 5s)
+  use_tool(one, "Cobalt", vec2(-6, -3), 1s)
+  let_pass(one, 92s)
+  one.close()
+
+  next = open_to_watch()
+  look(next)
+  expect has_band(next, 5, color => color.r > color.g + 60)
+  expect has_band(next, 6, color => color.g > color.b + 60 and color.g > color.r + 60)
+  expect has_band(next, 7, color => color.b > color.g + 60)
+}
+
 fn shelve_gathers(tab: BrowserTab, count: Int) {
   for _ in 0..count {
     tab.click("Shelve")
