@@ -2,6 +2,7 @@
 import browser
 import gpu
 import graphics
+import storage
 import widgets/dialog
 import widgets/shortcuts
 import widgets/tooltips { Tooltips }
@@ -9,7 +10,7 @@ import ./controls { Controls }
 import ./draw/scene
 import ./keys
 import ./readout { Readout }
-import ./shelf { Shelf }
+import ./shelf { Collection, Shelf }
 import ./visitor
 import ./world { World }
 
@@ -18,10 +19,30 @@ claim before Shelf.give_up_your_oldest(_) { dialog.confirm returned true }
 
 const step_seconds = 1.0 / 60.0
 
+live saved = storage.slot("shelf", Collection {}, on.outside_change: follow_other_tab())
+
 var screen: HTMLCanvasElement? = none
 var has_gpu: Bool? = none
-var studio = World()
+var studio = World(collection: @saved.value)
 var keyboard = shortcuts.Listener()
+
+fn follow_other_tab() { @studio.restore(@saved.value) }
+
+// A tab that was asleep may have missed another's save, and mustn't write over it.
+task catch_up {
+  loop {
+    await Window.wait_for(["visibilitychange"])
+    @saved.read_again()
+  }
+}
+
+// This watches the shelf itself, since the gaffer can put a visitor's piece there too.
+task save_shelf {
+  restart on @studio.shelf.collection()
+
+  collection = @studio.shelf.collection()
+  if collection != @saved.value { @saved.set(collection) }
+}
 
 // A browser may take its GPU away, as after a long sleep, and then have none for a while.
 task find_gpu {

@@ -1,3 +1,4 @@
+import json
 import shading { Vec2, vec2 }
 import test_tabs { BrowserTab, TestColor, css, open_blank_tab, open_tab, wait }
 import ./stage
@@ -234,11 +235,34 @@ test "the next visit has every piece, however it was shelved and in whichever ta
   expect has_band(next, 7, color => color.b > color.g + 60)
 }
 
+test "the studio still opens if what was saved is damaged, and leaves that alone" {
+  set_time_limit(480s)
+  damaged = `{"pieces":[{"form":"bowl","cells":[],"turn":0}]}`
+  tab = open_to_watch()
+  tab.store(:local, "shelf", damaged)
+  tab.reload()
+  let_pass(tab, 7s)
+  expect tab.is_visible("A plate begins as a bubble.") and tab.stored(:local, "shelf") == damaged
+}
+
 fn shelve_gathers(tab: BrowserTab, count: Int) {
   for _ in 0..count {
     tab.click("Shelve")
     let_pass(tab, 4500ms)
   }
+}
+
+test "a tab that slept through another's shelving doesn't write over it" {
+  set_time_limit(480s)
+  tab = open_studio()
+  shelve_gathers(tab, 1)
+  one_piece = tab.stored(:local, "shelf")
+  tab.store(:local, "shelf", none)
+  tab.hide()
+  tab.store(:local, "shelf", one_piece, is_heard: false)
+  tab.show()
+  shelve_gathers(tab, 1)
+  expect json.decode<Collection>(tab.stored(:local, "shelf") else "").pieces.size == 2
 }
 
 test "a visitor with seven pieces is asked before an eighth is shelved, and the glass waits" {

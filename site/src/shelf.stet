@@ -1,4 +1,5 @@
 // Finished pieces. Each is held up to cool, and then takes its place on the shelf in the window.
+import json { Json }
 import math { pi, tau }
 import shading { Camera2d, Vec2, mix, modulo, smoothstep, vec2 }
 import ./glass/cell { Cell }
@@ -33,7 +34,12 @@ pub fn Form.of(piece: Piece) -> Form {
 pub type Maker = visitor | gaffer
 
 // A piece as it came off the pipe. `turn` is how far the pipe had turned, which shows in a droop.
-pub data Keepsake { form: Form, cells: List<Cell>, turn: F32 }
+pub data Keepsake { form: Form, cells: List<Cell>, turn: F32 } where cells.size >= 1
+
+// The visitor's pieces, from the oldest, as they're kept from one visit to the next.
+pub data Collection { pieces: List<Keepsake> = [] } where pieces.size <= 7
+
+pub Collection is Json
 
 // A keepsake in the room, where it cools, turns and moves to its place.
 pub type Vessel {
@@ -47,13 +53,13 @@ pub type Vessel {
 
 // The piece as it comes off a pipe that's in this pose.
 pub fn Vessel.new(piece: Piece, pose: Pose, maker: Maker) -> Vessel {
-  Vessel {
-    keepsake: Keepsake { form: Form.of(piece), cells: piece.cells, turn: pose.turn },
-    maker,
-    edges: outline(piece.cells, Pose { at: Vec2.zero(), turn: pose.turn }),
-    placement: Placement { at: pose.at, angle: pose.angle },
-    turn: pose.turn,
-  }
+  keepsake = Keepsake { form: Form.of(piece), cells: piece.cells, turn: pose.turn }
+  Vessel.of(keepsake, maker, Placement { at: pose.at, angle: pose.angle })
+}
+
+fn Vessel.of(keepsake: Keepsake, maker: Maker, placement: Placement) -> Vessel {
+  edges = outline(keepsake.cells, Pose { at: Vec2.zero(), turn: keepsake.turn })
+  Vessel { keepsake, maker, edges, placement, turn: keepsake.turn }
 }
 
 pub fn Vessel.is_on_show(self) -> Bool { @age < showing_seconds }
@@ -144,6 +150,26 @@ pub fn Shelf.give_up_your_oldest(edit self) {
   claim identical(yours_in(@vessels), yours[min(1, yours.size)..])
 
   _ = @vessels.remove(@vessels.find_where(vessel => vessel.maker == :visitor) else return)
+}
+
+pub fn Shelf.collection(self) -> Collection {
+  claim identical(result.pieces[..], yours_in(@vessels))
+
+  Collection {
+    pieces: @vessels.filter(vessel => vessel.maker == :visitor).map(vessel => vessel.keepsake),
+  }
+}
+
+// Sets out a saved collection in place of the visitor's pieces.
+pub fn Shelf.restore(edit self, collection: Collection) {
+  claim identical(yours_in(@vessels), collection.pieces[..])
+
+  @vessels.retain(vessel => vessel.maker == :gaffer)
+  for k, keepsake in collection.pieces {
+    invariant identical(yours_in(@vessels), collection.pieces[..k])
+
+    @add(Vessel.of(keepsake, :visitor, Placement {}))
+  }
 }
 
 pub fn Shelf.on_show(self) -> read Vessel? { @vessels.last_where(vessel => vessel.is_on_show()) }

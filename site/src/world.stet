@@ -6,7 +6,7 @@ import ./figures { Figures }
 import ./gaffer { Gaffer, gather_for, make }
 import ./glass/gather { gather }
 import ./scraps { Scrap }
-import ./shelf { Maker, Shelf, Vessel, yours_in }
+import ./shelf { Collection, Maker, Shelf, Vessel, yours_in }
 import ./sparks { Sparks }
 import ./stage
 
@@ -35,15 +35,25 @@ pub type World {
   claim @bench.piece.gathered % 1_000_000 == 0
   claim @scraps.size <= @bench.piece.offcuts.size
 
-pub fn World.new() -> World {
+pub fn World.new(collection: Collection = Collection {}) -> World {
   var world = World { bench: Bench(gather()) }
   for number in 0..first_pieces {
     // Long steps are a little rougher, but they let the page open sooner.
     world.shelf.add(Vessel(make(number, 1.0 / 15.0), world.bench.pose(), :gaffer))
   }
 
-  world.shelf.step(world.camera(), 60)
+  world.restore(collection)
   world
+}
+
+// Takes in the pieces of an earlier visit, or of another tab.
+pub fn World.restore(edit self, collection: Collection) {
+  claim identical(yours_in(@shelf.vessels), collection.pieces[..])
+
+  @shelf.restore(collection)
+
+  // One long step lets every piece cool and take its place.
+  @shelf.step(@camera(), 60)
 }
 
 pub fn World.resize(edit self, aspect: F32) { @aspect = aspect }

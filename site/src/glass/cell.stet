@@ -1,5 +1,6 @@
 // The wall of a piece is a row of cells, from the pipe to the tip. Each is a ring of glass around
 // the pipe's axis, so a cross-section shows it twice. Lengths are in centimeters.
+import json { Json }
 import shading { Rgb, Vec2, black }
 
 // Glass and heat are whole numbers, so that rounding can't bend the rules about them.
@@ -22,6 +23,9 @@ pub fn Stain.mix(self, other: Stain, share: F32) -> Stain {
 }
 
 pub data Cell { glass: Micrograms, heat: Millidegrees, shape: Shape, stain: Stain = Stain {} }
+
+// The cells of a shelved piece are saved in the browser.
+pub Cell is Json
 
 pub fn Cell.is_soft(self) -> Bool {
   claim result == (@heat >= 700_000)
