@@ -393,3 +393,15 @@ test "a browser without WebGPU is told what it needs" {
   wait(100ms)
   expect tab.is_visible("This page needs WebGPU.")
 }
+
+// ## Pressing and holding
+
+fn is_blowing(tab: BrowserTab) -> Bool { tab.count(css(".working", text: "Blow")) == 1 }
+
+test "letting go of Blow stops the breath" {
+  set_time_limit(480s)
+  tab = open_studio()
+  blow_for(tab, 2s)
+  wait(200ms)
+  expect not is_blowing(tab)
+}
