@@ -405,3 +405,61 @@ test "letting go of Blow stops the breath" {
   wait(200ms)
   expect not is_blowing(tab)
 }
+
+type Way = mouse | finger | key
+
+fn hold_blow(tab: BrowserTab, way: Way) {
+  match way {
+    :mouse => {
+      tab.hover("Blow")
+      tab.pointer_down()
+    }
+    :finger => tab.finger_down("Blow", 10.0, 10.0)
+    :key => tab.key_down("b")
+  }
+}
+
+fn let_go_of_blow(tab: BrowserTab, way: Way) {
+  match way {
+    :mouse => tab.pointer_up()
+    :finger => tab.finger_up()
+    :key => tab.key_up("b")
+  }
+}
+
+test "breath is held for as long as its button or key, and for a puff at least" {
+  set_time_limit(480s)
+  way = each(Way.all)
+  tab = open_studio()
+  for tenths_held in [0, 3, 15] {
+    hold_blow(tab, way)
+    tab.press("1")
+    for tenth in 0..20 {
+      if tenth == tenths_held { let_go_of_blow(tab, way) }
+      wait(100ms)
+
+      // A puff ends partway through the sixth tenth of a second.
+      if tenth != 5 { expect is_blowing(tab) == (tenth < max(tenths_held, 5)) }
+    }
+  }
+}
+
+fn hottest(tab: BrowserTab) -> Int {
+  tab.texts(css("dd"))[0].cut(' ').0.replace(",", "").to_int() else panic("not a temperature")
+}
+
+test "the torch is held for as long as its own finger, whatever another does" {
+  set_time_limit(480s)
+  tab = open_studio()
+  (x, y) = in_window(vec2(-3, 2))
+  tab.finger_down(css("canvas"), x, y)
+  tab.finger_down(css("canvas"), 480.0, 40.0, finger: 2)
+  tab.finger_up(finger: 2)
+  wait(3s)
+  heated = hottest(tab)
+  expect heated > 1150
+
+  tab.finger_up()
+  wait(1s)
+  expect hottest(tab) < heated
+}
