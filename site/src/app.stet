@@ -121,11 +121,17 @@ fn start_over() {
 fn hear_key(event: KeyEvent) {
   order = @keyboard.press(event, keys.commands) else return
   @studio.hand_to_visitor()
-  visitor.obey(order)
+  visitor.obey(order, :key(event.code))
 }
 
 view Page() {
-  <main class="dark" on.keydown={hear_key(event)}>
+  <main
+    class="dark"
+    on.keydown={hear_key(event)}
+    on.keyup={visitor.lift(:key(event.code))}
+    on.pointerup={visitor.lift(:pointer(event.id))}
+    on.pointercancel={visitor.lift(:pointer(event.id))}
+  >
     <canvas
       role="img"
       aria-label="Molten glass on a blowpipe, in cross-section, beside a furnace."
@@ -135,9 +141,7 @@ view Page() {
         visitor.press(event)
       }
       on.pointermove={visitor.point(event)}
-      on.pointerup={visitor.release()}
-      on.pointerleave={visitor.leave()}
-      on.pointercancel={visitor.release()}
+      on.pointerleave={visitor.leave(event)}
     ></canvas>
     if @has_gpu == false {
       <p class="no-gpu">"This page needs WebGPU."</p>

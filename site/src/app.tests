@@ -34,10 +34,9 @@ fn let_pass(tab: BrowserTab, time: Duration) {
 }
 
 fn blow_for(tab: BrowserTab, time: Duration) {
-  tab.hover("Blow")
-  tab.pointer_down()
+  hold_blow(tab, :mouse)
   let_pass(tab, time)
-  tab.pointer_up()
+  let_go_of_blow(tab, :mouse)
 }
 
 fn in_window(at: Vec2) -> (F64, F64) { (256.0 + F64(at.x) * 5.0, 160.0 + F64(at.y) * 5.0) }
@@ -86,7 +85,8 @@ test "blowing turns the gather into a bubble, and keeps all of its glass" {
   expect tab.texts(css("dd"))
     == ["1,130 °C, soft", "15.3 mm", "sealed", "2,189 g", "2,189 g", "0 g"]
 
-  blow_for(tab, 4s)
+  hold_blow(tab, :mouse)
+  let_pass(tab, 4s)
   look(tab)
   expect is_molten(color_at(tab, vec2(-1.4, -8.5))) and is_molten(color_at(tab, vec2(-1.4, 12.5)))
   expect not is_molten(color_at(tab, vec2(-6.5, -2)))
@@ -349,7 +349,8 @@ test "breath goes straight through an opened piece" {
   set_time_limit(480s)
   tab = open_studio()
   use_tool(tab, "Cut", vec2(-5, 2), 1s)
-  blow_for(tab, 3s)
+  hold_blow(tab, :mouse)
+  let_pass(tab, 3s)
   look(tab)
   expect color_at(tab, vec2(0, 2)).b > color_at(tab, vec2(0, 10)).b + 40
   expect is_molten(color_at(tab, vec2(-6.5, -2))) and is_dark(color_at(tab, vec2(-6.5, -8)))
@@ -442,6 +443,21 @@ test "breath is held for as long as its button or key, and for a puff at least" 
       if tenth != 5 { expect is_blowing(tab) == (tenth < max(tenths_held, 5)) }
     }
   }
+}
+
+test "Enter on Blow gives a puff, and a key that's let go in another window doesn't stick" {
+  set_time_limit(480s)
+  tab = open_studio()
+  tab.press_in("Blow", "enter")
+  wait(300ms)
+  expect is_blowing(tab)
+
+  tab.key_down("b")
+  wait(1s)
+  tab.hide()
+  tab.show()
+  wait(200ms)
+  expect not is_blowing(tab)
 }
 
 fn hottest(tab: BrowserTab) -> Int {

@@ -84,11 +84,12 @@ view PipeControls(hands: Hands) {
       data-tip="Press for a puff, or hold"
       data-tip-keys="B"
       class.working={hands.is_blowing}
-      on.pointerdown={visitor.keep_blowing(true)}
-      on.pointerup={visitor.keep_blowing(false)}
-      on.pointerleave={visitor.keep_blowing(false)}
-      on.pointercancel={visitor.keep_blowing(false)}
-      on.click={visitor.puff()}
+      on.pointerdown={visitor.blow(:pointer(event.id))}
+      on.pointerleave={visitor.lift(:pointer(event.id))}
+      on.click={
+        // A pointer has had its puff already, so this is only for Enter and the space bar.
+        if event.click_count == 0 { visitor.puff() }
+      }
     >
       <Icon name={icons.wind}/>"Blow"
     </button>

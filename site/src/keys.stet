@@ -2,14 +2,14 @@
 import widgets/shortcuts { Command }
 import ./tools { Tool }
 
-pub type Order = pick_up(Tool) | puff | reheat | spin(Int) | tilt(Int)
+pub type Order = pick_up(Tool) | blow | reheat | spin(Int) | tilt(Int)
 
 pub const commands: List<Command<Order>> = [
   Command { id: Order.pick_up(:torch), label: "Torch", keys: "1" },
   Command { id: Order.pick_up(:jacks), label: "Pinch", keys: "2" },
   Command { id: Order.pick_up(:paddle), label: "Flatten", keys: "3" },
   Command { id: Order.pick_up(:shears), label: "Cut", keys: "4" },
-  Command { id: Order.puff, label: "Blow", keys: "b" },
+  Command { id: Order.blow, label: "Blow", keys: "b" },
   Command { id: Order.reheat, label: "Reheat", keys: "r" },
   Command { id: Order.spin(-10), label: "Spin slower", keys: "a" },
   Command { id: Order.spin(10), label: "Spin faster", keys: "d" },

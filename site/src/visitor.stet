@@ -4,34 +4,58 @@ import ./bench { Hands }
 import ./keys { Order }
 import ./tools { Tool }
 
+// What holds a control down: a pointer, by its id, or a key, by its place on the keyboard. Only
+// that one can let it go.
+pub type Finger = pointer(Int) | key(Text)
+
 var tool = Tool.torch
 
 // This runs from (0, 0) to (1, 1) across the window.
 var pointer: Vec2? = none
-var is_pointer_down = false
+var on_tool: Finger? = none
 var has_left = false
 
 // The spin and the tilt are percentages.
 var spin = 20
 var tilt = 0
-var is_blow_held = false
+var on_blow = Set<Finger>()
 
 pub fn pick_up(chosen: Tool) { @tool = chosen }
 
+fn is_second_pointer(event: PointerEvent) -> Bool {
+  @on_tool is some(:pointer(id)) and id != event.id
+}
+
 pub fn point(event: PointerEvent) {
+  if is_second_pointer(event) { return }
   @has_left = false
   @pointer = vec2(F32(event.x / max(event.width, 1.0)), F32(event.y / max(event.height, 1.0)))
 }
 
 pub fn press(event: PointerEvent) {
+  if is_second_pointer(event) { return }
   point(event)
-  @is_pointer_down = true
+  @on_tool = :pointer(event.id)
   tap()
 }
 
-pub fn leave() { @has_left = true }
+pub fn leave(event: PointerEvent) {
+  if not is_second_pointer(event) { @has_left = true }
+}
 
-pub fn release() { @is_pointer_down = false }
+pub fn lift(finger: Finger) {
+  if @on_tool == finger { @on_tool = none }
+  _ = @on_blow.swap_remove(finger)
+}
+
+// What's let go in another window is never reported.
+task lift_on_blur {
+  loop {
+    await Window.wait_for(["blur"])
+    @on_tool = none
+    @on_blow.clear()
+  }
+}
 
 // A tap can begin and end between two frames, so each press counts for a little while.
 action tap() {
@@ -51,7 +75,11 @@ pub fn steady_pipe() {
 }
 
 // Blowing lasts as long as its button is held, and even the quickest press gives a whole puff.
-pub fn keep_blowing(is_held: Bool) { @is_blow_held = is_held }
+pub fn blow(finger: Finger) {
+  if @on_blow.has(finger) { return }
+  @on_blow.add(finger)
+  puff()
+}
 
 pub action puff() {
   restart if running
@@ -66,10 +94,10 @@ pub action reheat() {
   await sleep(3s)
 }
 
-pub fn obey(order: Order) {
+pub fn obey(order: Order, finger: Finger) {
   match order {
     :pick_up(chosen) => pick_up(chosen)
-    :puff => puff()
+    :blow => blow(finger)
     :reheat => reheat()
     :spin(change) => set_spin(@spin + change)
     :tilt(change) => set_tilt(@tilt + change)
@@ -82,10 +110,10 @@ pub fn hands(camera: Camera2d) -> Hands {
   Hands {
     tool: @tool,
     aim: seen.map(uv => camera.top_left + uv * camera.size),
-    is_pressing: @is_pointer_down or tap.running,
+    is_pressing: @on_tool is not none or tap.running,
     spin: F32(@spin) / 100,
     tilt: F32(@tilt) / 100,
-    is_blowing: @is_blow_held or puff.running,
+    is_blowing: not @on_blow.is_empty() or puff.running,
     is_reheating: reheat.running,
   }
 }
