@@ -479,3 +479,13 @@ test "the torch is held for as long as its own finger, whatever another does" {
   wait(1s)
   expect hottest(tab) < heated
 }
+
+test "a right click doesn't cut the glass" {
+  set_time_limit(480s)
+  tab = open_studio()
+  tab.click("Cut")
+  point_at(tab, vec2(-5, 2))
+  tab.right_click(css("canvas"))
+  wait(200ms)
+  expect tab.texts(css("dd"))[2] == "sealed"
+}
