@@ -489,3 +489,21 @@ test "a right click doesn't cut the glass" {
   wait(200ms)
   expect tab.texts(css("dd"))[2] == "sealed"
 }
+
+// Two tabs that are opened together stay alike, so any difference is the click's doing.
+test "a right click on any button, or on the glass with any tool, changes nothing" {
+  set_time_limit(480s)
+  (tab, untouched) = (open_studio(), open_studio())
+  for label in tab.texts(css(".controls button:not(.swatch)")) {
+    if label is "Torch" | "Pinch" | "Flatten" | "Cut" {
+      tab.click(label)
+      untouched.click(label)
+    }
+
+    tab.right_click(label)
+    point_at(tab, vec2(-3, 2))
+    tab.right_click(css("canvas"))
+    wait(600ms)
+    expect tab.texts(css("dd")) == untouched.texts(css("dd"))
+  }
+}
