@@ -137,6 +137,7 @@ view Page() {
       aria-label="Molten glass on a blowpipe, in cross-section, beside a furnace."
       on.mount={@screen = element}
       on.pointerdown={
+        if not visitor.is_main_button(event) { return }
         @studio.hand_to_visitor()
         visitor.press(event)
       }

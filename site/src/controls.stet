@@ -84,7 +84,7 @@ view PipeControls(hands: Hands) {
       data-tip="Press for a puff, or hold"
       data-tip-keys="B"
       class.working={hands.is_blowing}
-      on.pointerdown={visitor.blow(:pointer(event.id))}
+      on.pointerdown={if visitor.is_main_button(event) { visitor.blow(:pointer(event.id)) }}
       on.pointerleave={visitor.lift(:pointer(event.id))}
       on.click={
         // A pointer has had its puff already, so this is only for Enter and the space bar.

@@ -22,6 +22,9 @@ var on_blow = Set<Finger>()
 
 pub fn pick_up(chosen: Tool) { @tool = chosen }
 
+// On a Mac, a click with Ctrl is a right click too.
+pub fn is_main_button(event: PointerEvent) -> Bool { event.button == 0 and not event.ctrl }
+
 fn is_second_pointer(event: PointerEvent) -> Bool {
   @on_tool is some(:pointer(id)) and id != event.id
 }
