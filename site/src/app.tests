@@ -507,3 +507,14 @@ test "a right click on any button, or on the glass with any tool, changes nothin
     expect tab.texts(css("dd")) == untouched.texts(css("dd"))
   }
 }
+
+// ## What the controls show
+
+test "the Spin slider stays where it's put while a piece is being shelved" {
+  set_time_limit(480s)
+  tab = open_studio()
+  tab.click("Shelve")
+  tab.type("Spin", "100")
+  wait(500ms)
+  expect tab.value("Spin") == "100"
+}
