@@ -518,3 +518,38 @@ test "the Spin slider stays where it's put while a piece is being shelved" {
   wait(500ms)
   expect tab.value("Spin") == "100"
 }
+
+test "whenever a visitor sets the controls, they show it at once and go on showing it" {
+  set_time_limit(480s)
+  tab = open_studio()
+  for before in ["Gather", "Shelve", "Watch the gaffer"] {
+    tab.click(before)
+    wait(200ms)
+    tab.click("Pinch")
+    tab.type("Tilt", "40")
+    for _ in 0..3 { tab.press_in("Spin", "right") }
+    for _ in 0..6 {
+      expect tab.texts(css("[aria-pressed=true]")) == ["Pinch"]
+      expect tab.value("Tilt") == "40" and tab.value("Spin") == "35"
+      wait(1s)
+    }
+  }
+}
+
+test "whenever a visitor takes the pipe, it isn't with a tool that the gaffer's was hiding" {
+  set_time_limit(480s)
+  tab = open_studio()
+  for tool in ["Cut", "Pinch", "Flatten", "Ruby"] {
+    tab.click("Gather")
+    tab.click(tool)
+    tab.click("Watch the gaffer")
+    wait(800ms)
+    expect tab.texts(css("[aria-pressed=true]")) == ["Torch"]
+    point_at(tab, vec2(-5, 2))
+    tab.pointer_down()
+    tab.pointer_up()
+    wait(300ms)
+    expect tab.texts(css("dd"))[2] == "sealed"
+      and tab.texts(css("[aria-pressed=true]")) == ["Torch"]
+  }
+}
