@@ -6,6 +6,7 @@ import storage
 import widgets/dialog
 import widgets/shortcuts
 import widgets/tooltips { Tooltips }
+import ./bench { Hands }
 import ./controls { Controls }
 import ./draw/scene
 import ./keys
@@ -57,6 +58,8 @@ task find_gpu {
   }
 }
 
+fn visitors_hands() -> Hands { visitor.hands(@studio.camera()) }
+
 // The glass waits while the visitor is asked a question.
 task play {
   run while @has_gpu == true
@@ -74,11 +77,11 @@ task play {
     graphics.resize_to_display(canvas, most_pixels: 2_500_000)
     @studio.resize(F32(max(canvas.width, 1)) / F32(max(canvas.height, 1)))
     while unspent >= step_seconds {
-      @studio.step(visitor.hands(@studio.camera()), F32(step_seconds))
+      @studio.step(visitors_hands(), F32(step_seconds))
       unspent -= step_seconds
     }
 
-    if @studio.gaffer is not none { visitor.steady_pipe() }
+    if @studio.gaffer is not none { visitor.stand_back() }
     scene.draw(@studio, canvas)
   }
 }
@@ -164,7 +167,7 @@ view Page() {
           on.pointerdown={@studio.hand_to_visitor()}
           on.click={@studio.hand_to_visitor()}
           on.input={@studio.hand_to_visitor()}
-          hands={@studio.bench.hands}
+          hands={if @studio.gaffer is none { visitors_hands() } else { @studio.bench.hands }}
           on.finish={finish()}
           on.start_over={start_over()}
         />

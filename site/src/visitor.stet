@@ -77,6 +77,12 @@ pub fn steady_pipe() {
   reheat.stop()
 }
 
+// The controls show the gaffer's hands meanwhile, so the visitor's mustn't hide a pair of shears.
+pub fn stand_back() {
+  steady_pipe()
+  pick_up(:torch)
+}
+
 // Blowing lasts as long as its button is held, and even the quickest press gives a whole puff.
 pub fn blow(finger: Finger) {
   if @on_blow.has(finger) { return }
