@@ -553,3 +553,16 @@ test "whenever a visitor takes the pipe, it isn't with a tool that the gaffer's 
       and tab.texts(css("[aria-pressed=true]")) == ["Torch"]
   }
 }
+
+// ## With only a keyboard
+
+test "the keyboard alone can cut a bubble open" {
+  set_time_limit(480s)
+  tab = open_to_watch()
+  for key in ["b", "4", "f"] {
+    tab.press(key)
+    wait(600ms)
+  }
+
+  expect tab.texts(css("dd"))[2] == "open"
+}
