@@ -566,3 +566,53 @@ test "the keyboard alone can cut a bubble open" {
 
   expect tab.texts(css("dd"))[2] == "open"
 }
+
+// Moves the tool by these keys, and then holds it to the glass for two seconds.
+fn use_by_keys(tab: BrowserTab, tool: Str, key: Str, presses: Int) {
+  tab.press_in(tool, "enter")
+  for _ in 0..presses { tab.press(key) }
+  tab.key_down("f")
+  let_pass(tab, 2s)
+  tab.key_up("f")
+  wait(100ms)
+}
+
+test "the keyboard alone can use every tool on the page" {
+  set_time_limit(480s)
+  (tab, untouched) = (open_to_watch(), open_to_watch())
+  tools = tab.texts(css("[aria-label=Tools] button"))
+  expect tools.size >= 4
+  for tool in tools {
+    tab.press_in("Gather", "enter")
+    untouched.press_in("Gather", "enter")
+    wait(1s)
+    expect tab.texts(css("dd")) == untouched.texts(css("dd"))
+
+    // A change of shape only shows in the figures once the glass is blown.
+    use_by_keys(tab, tool, "q", 2)
+    for either in [tab, untouched] { either.key_down("b") }
+    wait(3s)
+    for either in [tab, untouched] { either.key_up("b") }
+    expect tab.texts(css("dd")) != untouched.texts(css("dd"))
+  }
+}
+
+test "the keyboard alone can aim anywhere from the tip to the pipe" {
+  set_time_limit(480s)
+  tab = open_to_watch()
+  use_by_keys(tab, "Cut", "e", 15)
+  expect 0 < grams(tab.texts(css(".weight"))[2]) < 20
+  use_by_keys(tab, "Cut", "q", 25)
+  expect 950 < grams(tab.texts(css(".weight"))[1]) < 1250
+  use_by_keys(tab, "Cut", "q", 30)
+  expect grams(tab.texts(css(".weight"))[1]) < 200
+}
+
+test "the keyboard alone can add a band of color" {
+  set_time_limit(480s)
+  tab = open_to_watch()
+  use_by_keys(tab, "Cobalt", "q", 15)
+  tab.press_in("Shelve", "enter")
+  cells = json.decode<Collection>(tab.stored(:local, "shelf") else "").pieces[0].cells
+  expect 1 <= cells.count(cell => cell.stain.dye.r > 4) <= 4
+}
