@@ -33,6 +33,9 @@ main { --cm: min(100dvh / 64, 100vw / 54); }
 .readout dd { width: 7em; margin: 0; }
 .readout .weight { width: 3.6em; text-align: right; }
 
+.key-hint { margin: 0.2rem 0 0; color: #bfab9a; font-size: 0.8rem; }
+@media (hover: none), (max-aspect-ratio: 0.54) { .key-hint { display: none; } }
+
 .dock {
   position: fixed;
   inset: auto 0.5rem 0.75rem;
@@ -93,7 +96,7 @@ main { --cm: min(100dvh / 64, 100vw / 54); }
 @media (max-width: 930px), (max-height: 600px) {
   .placard { left: 0.75rem; }
   .placard h1 { margin: 0; font-size: 1.1rem; }
-  .readout { font-size: 0.7rem; line-height: 1.3; }
+  .readout, .key-hint { font-size: 0.7rem; line-height: 1.3; }
   .dock { bottom: 0.3rem; gap: 0.2rem; }
   .caption span { font-size: 0.85rem; }
   .caption button { font-size: 0.75rem; }

@@ -6,7 +6,6 @@ import storage
 import widgets/dialog
 import widgets/shortcuts
 import widgets/tooltips { Tooltips }
-import ./bench { Hands }
 import ./controls { Controls }
 import ./draw/scene
 import ./keys
@@ -58,8 +57,6 @@ task find_gpu {
   }
 }
 
-fn visitors_hands() -> Hands { visitor.hands(@studio.camera()) }
-
 // The glass waits while the visitor is asked a question.
 task play {
   run while @has_gpu == true
@@ -77,7 +74,7 @@ task play {
     graphics.resize_to_display(canvas, most_pixels: 2_500_000)
     @studio.resize(F32(max(canvas.width, 1)) / F32(max(canvas.height, 1)))
     while unspent >= step_seconds {
-      @studio.step(visitors_hands(), F32(step_seconds))
+      @studio.step(visitor.hands(@studio), F32(step_seconds))
       unspent -= step_seconds
     }
 
@@ -124,7 +121,7 @@ fn start_over() {
 fn hear_key(event: KeyEvent) {
   order = @keyboard.press(event, keys.commands) else return
   @studio.hand_to_visitor()
-  visitor.obey(order, :key(event.code))
+  visitor.obey(order, :key(event.code), @studio)
 }
 
 view Page() {
@@ -153,6 +150,7 @@ view Page() {
       <div class="placard">
         <h1>"Blowing a Glass Bubble"</h1>
         <Readout figures={@studio.figures()}/>
+        <p class="key-hint">"Q and E move a tool, and F uses it."</p>
       </div>
       <div class="dock">
         <p class="caption">
@@ -167,7 +165,7 @@ view Page() {
           on.pointerdown={@studio.hand_to_visitor()}
           on.click={@studio.hand_to_visitor()}
           on.input={@studio.hand_to_visitor()}
-          hands={if @studio.gaffer is none { visitors_hands() } else { @studio.bench.hands }}
+          hands={if @studio.gaffer is none { visitor.hands(@studio) } else { @studio.bench.hands }}
           on.finish={finish()}
           on.start_over={start_over()}
         />

@@ -1,11 +1,11 @@
 // The gaffer is the studio's own glassblower, who works through a recipe with the same hands and
 // the same tools that a visitor has.
-import shading { Vec2, mix, random, saturate }
+import shading { mix, random, saturate }
 import ./bench { Bench, Hands }
 import ./glass/gather { gather }
 import ./glass/piece { Piece }
 import ./glass/wall
-import ./outline { Edge }
+import ./outline { place_on }
 import ./recipes { Goal, Move, recipe }
 
 // A tool is held over the glass for this long before it's used, so that the eye can find it.
@@ -51,14 +51,6 @@ fn hands_for(move: Move, elapsed: F32, bench: Bench) -> Hands {
       Hands { ..hands, tool, aim, is_pressing: elapsed > poising_seconds }
     }
   }
-}
-
-// The place on the upper wall that has this share of the glass between it and the pipe.
-fn place_on(edges: [Edge], share: F32) -> Vec2 {
-  grain = share * edges[edges.size - 1].grain
-  after = edges.partition_point(edge => edge.grain < grain).clamp(1, edges.size - 1)
-  (near, far) = (edges[after - 1], edges[after])
-  near.place(-1).mix(far.place(-1), saturate((grain - near.grain) / (far.grain - near.grain)))
 }
 
 fn is_met(goal: Goal, piece: Piece) -> Bool {

@@ -1,7 +1,7 @@
 // Where a piece's wall is in the room, once it has drooped. The tools and the pictures both go by
 // this, so what's seen is what's touched.
 import math { pi }
-import shading { Vec2, direction }
+import shading { Vec2, direction, saturate }
 import ./glass/cell { Cell, Stain }
 import ./glass/heat
 import ./glass/wall
@@ -73,6 +73,14 @@ pub fn Edge.way_to(self, point: Vec2) -> Vec2 {
 
 // How far a point is from the glass here, which is 0 inside the wall.
 pub fn Edge.gap_to(self, point: Vec2) -> F32 { max(@way_to(point).length() - @thickness / 2, 0) }
+
+// The place on the upper wall that has this share of the glass between it and the pipe.
+pub fn place_on(edges: [Edge], share: F32) -> Vec2 {
+  grain = share * edges[edges.size - 1].grain
+  after = edges.partition_point(edge => edge.grain < grain).clamp(1, edges.size - 1)
+  (near, far) = (edges[after - 1], edges[after])
+  near.place(-1).mix(far.place(-1), saturate((grain - near.grain) / (far.grain - near.grain)))
+}
 
 // How an outline is set into the picture. `lean` tips its far end toward the viewer. `wholeness` is
 // 0 for a cross-section and 1 for the whole piece, and `backlight` is 1 in front of the window.

@@ -1,8 +1,10 @@
 // What the visitor is doing with the controls.
-import shading { Camera2d, Vec2, vec2 }
+import shading { Vec2, vec2 }
 import ./bench { Hands }
 import ./keys { Order }
+import ./outline { place_on }
 import ./tools { Tool }
+import ./world { World }
 
 // What holds a control down: a pointer, by its id, or a key, by its place on the keyboard. Only
 // that one can let it go.
@@ -14,6 +16,10 @@ var tool = Tool.torch
 var pointer: Vec2? = none
 var on_tool: Finger? = none
 var has_left = false
+
+// The keys hold the tool where this percentage of the glass is between it and the pipe.
+var along = 80
+var is_aiming_by_keys = false
 
 // The spin and the tilt are percentages.
 var spin = 20
@@ -31,7 +37,7 @@ fn is_second_pointer(event: PointerEvent) -> Bool {
 
 pub fn point(event: PointerEvent) {
   if is_second_pointer(event) { return }
-  @has_left = false
+  (@has_left, @is_aiming_by_keys) = (false, false)
   @pointer = vec2(F32(event.x / max(event.width, 1.0)), F32(event.y / max(event.height, 1.0)))
 }
 
@@ -103,9 +109,25 @@ pub action reheat() {
   await sleep(3s)
 }
 
-pub fn obey(order: Order, finger: Finger) {
+fn move_tool(change: Int) {
+  @along = (@along + change).clamp(0, 100)
+  @is_aiming_by_keys = true
+}
+
+// A tool that's already at the glass is used where it's seen, even if the pointer put it there.
+fn use_tool(finger: Finger, studio: World) {
+  if @on_tool is not none { return }
+  is_at_glass = aim(studio) is some(at) and tools.grip(studio.bench.edges(), at) is not none
+  if not is_at_glass { @is_aiming_by_keys = true }
+  @on_tool = finger
+  tap()
+}
+
+pub fn obey(order: Order, finger: Finger, studio: World) {
   match order {
     :pick_up(chosen) => pick_up(chosen)
+    :move_tool(change) => move_tool(change)
+    :use_tool => use_tool(finger, studio)
     :blow => blow(finger)
     :reheat => reheat()
     :spin(change) => set_spin(@spin + change)
@@ -113,12 +135,19 @@ pub fn obey(order: Order, finger: Finger) {
   }
 }
 
-pub fn hands(camera: Camera2d) -> Hands {
+fn aim(studio: World) -> Vec2? {
+  if @is_aiming_by_keys { return place_on(studio.bench.edges(), F32(@along) / 100) }
+
   // A finger leaves as soon as it's lifted, but its tap still needs somewhere to land.
   seen = if @has_left and not tap.running { none } else { @pointer }
+  camera = studio.camera()
+  seen.map(uv => camera.top_left + uv * camera.size)
+}
+
+pub fn hands(studio: World) -> Hands {
   Hands {
     tool: @tool,
-    aim: seen.map(uv => camera.top_left + uv * camera.size),
+    aim: aim(studio),
     is_pressing: @on_tool is not none or tap.running,
     spin: F32(@spin) / 100,
     tilt: F32(@tilt) / 100,
