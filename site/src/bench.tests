@@ -112,6 +112,21 @@ test "a plate that's spun in the furnace stays clear of the floor" {
   expect 15 < width_of(after(piece, Hands { spin: 1, is_reheating: true }, 20)) < 19
 }
 
+// A millimeter is left for rounding.
+fn is_above_floor(bench: Bench) -> Bool {
+  bench.edges().all(edge => max(edge.place(1, 1).y, edge.place(-1, 1).y) < stage.floor_y + 0.1)
+}
+
+test "a bubble that's hung until it drips doesn't sink through the floor" {
+  var bench = Bench(after(gather(), Hands { is_blowing: true }, 3))
+  for _ in 0..1200 {
+    bench.step(Hands { tilt: 1, aim: bench.edges()[8].place(1), is_pressing: true }, 1.0 / 60.0)
+    expect is_above_floor(bench)
+  }
+
+  expect not bench.piece.is_sealed()
+}
+
 // ## Careless visitors
 
 const kit: List<Tool> = [
