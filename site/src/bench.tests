@@ -159,6 +159,18 @@ test "whatever a visitor does, the glass is all there and has a sensible shape" 
   }
 }
 
+test "whatever a visitor does, the glass stays above the floor and the pipe stays in view" {
+  set_time_limit(120s)
+  var rng = random.new(each(0..30)), bench = Bench(gather())
+  for _ in 0..6 {
+    hands = random_hands(edit rng)
+    for _ in 0..rng.below(600) {
+      bench.step(hands, 1.0 / 60.0)
+      expect is_above_floor(bench) and bench.pose().at.y > stage.camera(1.6).top_left.y
+    }
+  }
+}
+
 // In this session, an opened gather is hung and torched for so long that its lip grew to 12 cm.
 test "glass doesn't pile up without limit at a hanging lip" {
   var rng = random.new(285), bench = Bench(gather(0.95 + F32(rng.below(11)) / 100))
