@@ -7,7 +7,7 @@ import ./glass/heat
 import ./glass/piece { Piece }
 import ./glass/stretch { Load, Press }
 import ./glass/wall
-import ./outline { Edge, Pose, outline }
+import ./outline { Edge, Placement, Pose, bounds, outline }
 import ./stage
 import ./tools { Tool }
 
@@ -30,6 +30,7 @@ pub data Hands {
 
 // `spin`, `tilt`, `breath`, `effort` and `carried` each follow the hands smoothly, from 0 to 1.
 // `withdrawn` is 1 when the pipe has been drawn back out of sight, to gather more glass.
+// `lift` is how far the pipe has been raised, to keep the glass off the floor.
 pub type Bench {
   pub readonly piece: Piece,
   pub readonly hands: Hands = Hands {},
@@ -39,6 +40,7 @@ pub type Bench {
   tilt: F32 = 0.0,
   turn: F32 = 0.0,
   carried: F32 = 0.0,
+  lift: F32 = 0.0,
   withdrawn: F32,
 }
 
@@ -54,7 +56,11 @@ pub fn Bench.pose(self) -> Pose {
   at_furnace =
     stage.furnace_at - direction(angle) * (0.6 * @piece.cells.sum(cell => cell.shape.run))
   drawn_back = direction(angle) * (120 * @withdrawn.powi(3))
-  Pose { at: at_bench.mix(at_furnace, @reheating()) - drawn_back, angle, turn: @turn }
+  Pose {
+    at: at_bench.mix(at_furnace, @reheating()) - drawn_back - vec2(0, @lift),
+    angle,
+    turn: @turn,
+  }
 }
 
 pub fn Bench.edges(self) -> List<Edge> { outline(@piece.cells, @pose()) }
@@ -70,6 +76,13 @@ pub fn Bench.step(edit self, hands: Hands, seconds: F32) {
 
   presses = @prepare(hands, seconds)
   flow.step(edit @piece, @load(presses), seconds)
+  @lift = next_lift(@lift, @edges(), seconds)
+}
+
+// The pipe is raised as soon as the glass would touch the floor, and is let down gently.
+fn next_lift(lift: F32, edges: [Edge], seconds: F32) -> F32 {
+  sunk = bounds(edges, Placement {}).bottom_right.y - stage.floor_y
+  max(lift + sunk, mix(lift, 0, 1.5 * seconds))
 }
 
 fn Bench.load(self, take presses: List<Press>) -> Load {

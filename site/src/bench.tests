@@ -125,6 +125,10 @@ test "a bubble that's hung until it drips doesn't sink through the floor" {
   }
 
   expect not bench.piece.is_sealed()
+
+  // With the drip gone, the pipe comes back down to its usual height.
+  for _ in 0..600 { bench.step(Hands {}, 1.0 / 60.0) }
+  expect bench.pose().at.y.is_near(2, 0.01)
 }
 
 // ## Careless visitors
