@@ -1,3 +1,4 @@
+import ./gaffer { make }
 import ./glass/samples { even_globe, globe }
 
 fn globe_cut_at(keep: Size) -> Piece {
@@ -37,6 +38,13 @@ test "the gaffer never pushes a visitor's piece off the shelf" {
 
   for k in 9..12 { shelf.add(numbered(k, :gaffer)) }
   expect shelf.vessels.map(vessel => vessel.turn) == [2, 3, 4, 5, 6, 7, 8, 11]
+}
+
+test "a saved piece comes back with the same shape, thickness and color" {
+  var shelf = Shelf(), restored = Shelf()
+  shelf.add(Vessel(make(each(0..5), 1.0 / 15.0), Pose { at: Vec2.zero(), turn: 2 }, :visitor))
+  restored.restore(json.decode<Collection>(json.encode(shelf.collection())))
+  expect restored == shelf
 }
 
 test "pieces cool, and stand apart and in view whatever the window's shape" {
