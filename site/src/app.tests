@@ -1,6 +1,7 @@
 import json
 import shading { Vec2, vec2 }
-import test_tabs { BrowserTab, TestColor, css, open_blank_tab, open_tab, wait }
+import test_tabs { BrowserTab, TestColor, becomes_true, css, open_blank_tab, open_tab, wait }
+import ./shelf { Keepsake }
 import ./stage
 
 with test_tabs
@@ -615,4 +616,56 @@ test "the keyboard alone can add a band of color" {
   tab.press_in("Shelve", "enter")
   cells = json.decode<Collection>(tab.stored(:local, "shelf") else "").pieces[0].cells
   expect 1 <= cells.count(cell => cell.stain.dye.r > 4) <= 4
+}
+
+// ## Walking away
+
+fn saved_pieces(tab: BrowserTab) -> List<Keepsake> {
+  json.decode<Collection>(tab.stored(:local, "shelf") else return []).pieces
+}
+
+fn caption(tab: BrowserTab) -> Text { tab.texts(css(".caption span"))[0] }
+
+// Every recipe begins with these words.
+fn has_gaffer_begun(tab: BrowserTab) -> Bool {
+  caption(tab).starts_with("A first puff") or caption(tab).starts_with("Color goes on in bands")
+}
+
+test "the gaffer discards a bubble that's left when the shelf is full, and the seven stay" {
+  set_time_limit(960s)
+  tab = open_studio()
+  shelve_gathers(tab, 7)
+  seven = saved_pieces(tab)
+  blow_for(tab, 2s)
+  wait(85s)
+  expect caption(tab) == "Below 700 °C nothing flows. Reheat it, or shelve your flask."
+  wait(15s)
+  expect has_gaffer_begun(tab)
+
+  expect becomes_true(60s, () => caption(tab).ends_with("goes on the shelf."))
+  expect seven.size == 7 and saved_pieces(tab) == seven
+  tab.reload()
+  let_pass(tab, 1s)
+  expect saved_pieces(tab) == seven
+}
+
+// Leaves a bubble on the pipe and the question up, and returns the seven pieces on the shelf.
+fn bring_up_question(tab: BrowserTab) -> List<Keepsake> {
+  shelve_gathers(tab, 7)
+  blow_for(tab, 2s)
+  tab.click("Shelve")
+  saved_pieces(tab)
+}
+
+fn is_asking(tab: BrowserTab) -> Bool { tab.is_visible("Give up your oldest piece?") }
+
+test "a question that's left unanswered closes as a no, and the gaffer takes the pipe" {
+  set_time_limit(960s)
+  tab = open_studio()
+  seven = bring_up_question(tab)
+  wait(85s)
+  expect is_asking(tab)
+  wait(15s)
+  expect not is_asking(tab) and has_gaffer_begun(tab)
+  expect seven.size == 7 and saved_pieces(tab) == seven
 }
