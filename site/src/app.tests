@@ -669,3 +669,42 @@ test "a question that's left unanswered closes as a no, and the gaffer takes the
   expect not is_asking(tab) and has_gaffer_begun(tab)
   expect seven.size == 7 and saved_pieces(tab) == seven
 }
+
+// Shelves one gather, and has another tab fill the shelf with copies of it.
+fn fill_shelf(tab: BrowserTab) {
+  shelve_gathers(tab, 1)
+  full = Collection { pieces: List.filled(7, saved_pieces(tab)[0]) }
+  tab.store(:local, "shelf", json.encode(full))
+}
+
+test "however a visitor leaves, and however slow the screen, the gaffer is at work in 100 seconds" {
+  set_time_limit(960s)
+  tab = open_studio()
+  if each(false, true) { fill_shelf(tab) }
+  tab.set_frame_rate(1)
+  for last_press in ["Blow", "Reheat", "Shelve", "Gather", "Watch the gaffer"] {
+    before = saved_pieces(tab)
+    tab.click("Gather")
+    tab.type("Spin", "60")
+    wait(2s)
+    tab.click(last_press)
+    expect becomes_true(100s, () => has_gaffer_begun(tab))
+    expect not is_asking(tab) and saved_pieces(tab)[..before.size] == before
+  }
+}
+
+test "a control that's let go behind the question doesn't keep the gaffer away" {
+  set_time_limit(960s)
+  tab = open_studio()
+  fill_shelf(tab)
+  tab.set_frame_rate(1)
+  for way in Way.all {
+    hold_blow(tab, way)
+    wait(2s)
+    tab.press_in("Shelve", "enter")
+    expect is_asking(tab)
+    let_go_of_blow(tab, way)
+    tab.press("escape")
+    expect becomes_true(100s, () => has_gaffer_begun(tab))
+  }
+}

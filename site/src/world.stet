@@ -82,6 +82,7 @@ pub fn World.caption(self) -> Text {
 pub fn World.step(edit self, hands: Hands, seconds: F32) {
   claim @scraps.size == @bench.piece.offcuts.size
   claim @shelf.keeps_yours(old @shelf)
+  claim if not hands.is_pressing and not hands.is_blowing { @has_waited(old self, seconds) }
 
   @time += seconds
   if @is_between_pieces { @change_over(seconds) } else { @work(hands, seconds) }
@@ -90,6 +91,12 @@ pub fn World.step(edit self, hands: Hands, seconds: F32) {
   for edit scrap in @scraps { scrap.step(seconds) }
   @kindle_sparks(seconds)
   @sparks.step(seconds)
+}
+
+// Either the gaffer has the pipe, or these seconds have counted toward the 90 that he waits.
+spec fn World.has_waited(self, earlier: World, seconds: F32) -> Bool {
+  @gaffer is not none
+    or (identical(@idle_seconds, earlier.idle_seconds + seconds) and not (@idle_seconds > 90))
 }
 
 fn World.work(edit self, hands: Hands, seconds: F32) {
@@ -128,6 +135,7 @@ pub fn World.make_room(edit self) {
 // The gaffer shelves the visitor's work, if they've done any, and starts on a new piece. If there's
 // no room for it, the pipe stays with the visitor.
 pub fn World.hand_to_gaffer(edit self) {
+  claim @gaffer is not none
   claim @shelf.keeps_yours(old @shelf)
   claim if old (@gaffer is none and @is_touched and not @is_between_pieces) {
     if yours_in(old @shelf.vessels).size < 7 {
