@@ -23,6 +23,7 @@ live saved = storage.slot("shelf", Collection {}, on.outside_change: follow_othe
 
 var screen: HTMLCanvasElement? = none
 var has_gpu: Bool? = none
+var is_on_screen = Window.is_visible()
 var studio = World(collection: @saved.value)
 var keyboard = shortcuts.Listener()
 
@@ -32,6 +33,7 @@ fn follow_other_tab() { @studio.restore(@saved.value) }
 task catch_up {
   loop {
     await Window.wait_for(["visibilitychange"])
+    @is_on_screen = Window.is_visible()
     @saved.read_again()
   }
 }
@@ -57,20 +59,21 @@ task find_gpu {
   }
 }
 
-// The glass waits while the visitor is asked a question.
+// No time passes in a hidden tab.
 task play {
-  run while @has_gpu == true
-    and not finish.running
-    and not watch_gaffer.running
-    and @screen is some(canvas)
+  run while @has_gpu == true and @is_on_screen and @screen is some(canvas)
 
   var last_frame = await Window.next_frame(), unspent = step_seconds / 4.0
   loop {
     now = await Window.next_frame()
-
-    // Steps are all the same length. A hidden tab gets no frames, so the gap is limited.
-    unspent = min(unspent + (now - last_frame) / 1000.0, 6.25 * step_seconds)
+    due = unspent + (now - last_frame) / 1000.0
     last_frame = now
+
+    // Steps are all the same length. The glass gets six at most in a frame, and none while the
+    // visitor is asked a question, but the rest of the time still passes.
+    most_steps = if finish.running or watch_gaffer.running { 0.25 } else { 6.25 }
+    unspent = min(due, most_steps * step_seconds)
+    if due > unspent { @studio.wait(F32(due - unspent)) }
     graphics.resize_to_display(canvas, most_pixels: 2_500_000)
     @studio.resize(F32(max(canvas.width, 1)) / F32(max(canvas.height, 1)))
     while unspent >= step_seconds {
@@ -78,7 +81,11 @@ task play {
       unspent -= step_seconds
     }
 
-    if @studio.gaffer is not none { visitor.stand_back() }
+    if @studio.gaffer is not none {
+      drop_question()
+      visitor.stand_back()
+    }
+
     scene.draw(@studio, canvas)
   }
 }
@@ -92,8 +99,18 @@ fn ask_for_room() -> Bool {
     decline: "Keep it",
     is_destructive: true,
   )
+
+
+  // Either answer shows that somebody is still here.
+  @studio.hand_to_visitor()
   if has_agreed { @studio.make_room() }
   has_agreed
+}
+
+// A question closes when the action that's waiting for its answer is stopped.
+fn drop_question() {
+  finish.stop()
+  watch_gaffer.stop()
 }
 
 action finish() {
@@ -108,7 +125,12 @@ action finish() {
 action watch_gaffer() {
   skip if running
 
-  if @studio.gaffer_needs_room() and not await ask_for_room() { return }
+  if @studio.gaffer_needs_room() {
+    // The question gets a whole 90 seconds, however long the pipe had been left.
+    @studio.hand_to_visitor()
+    if not await ask_for_room() { return }
+  }
+
   @studio.hand_to_gaffer()
 }
 

@@ -626,9 +626,9 @@ fn saved_pieces(tab: BrowserTab) -> List<Keepsake> {
 
 fn caption(tab: BrowserTab) -> Text { tab.texts(css(".caption span"))[0] }
 
-// Every recipe begins with these words.
-fn has_gaffer_begun(tab: BrowserTab) -> Bool {
-  caption(tab).starts_with("A first puff") or caption(tab).starts_with("Color goes on in bands")
+// He has the pipe, and isn't just waiting for a piece to cool.
+fn is_gaffer_at_work(tab: BrowserTab) -> Bool {
+  tab.is_visible("Try it yourself") and not caption(tab).ends_with("goes on the shelf.")
 }
 
 test "the gaffer discards a bubble that's left when the shelf is full, and the seven stay" {
@@ -640,7 +640,7 @@ test "the gaffer discards a bubble that's left when the shelf is full, and the s
   wait(85s)
   expect caption(tab) == "Below 700 °C nothing flows. Reheat it, or shelve your flask."
   wait(15s)
-  expect has_gaffer_begun(tab)
+  expect is_gaffer_at_work(tab)
 
   expect becomes_true(60s, () => caption(tab).ends_with("goes on the shelf."))
   expect seven.size == 7 and saved_pieces(tab) == seven
@@ -666,8 +666,20 @@ test "a question that's left unanswered closes as a no, and the gaffer takes the
   wait(85s)
   expect is_asking(tab)
   wait(15s)
-  expect not is_asking(tab) and has_gaffer_begun(tab)
+  expect not is_asking(tab) and is_gaffer_at_work(tab)
   expect seven.size == 7 and saved_pieces(tab) == seven
+}
+
+test "a visitor who answers no keeps the pipe, with a fresh 90 seconds" {
+  set_time_limit(960s)
+  tab = open_studio()
+  seven = bring_up_question(tab)
+  wait(85s)
+  tab.click("Keep it")
+  wait(85s)
+  expect caption(tab) == "Below 700 °C nothing flows. Reheat it, or shelve your flask."
+  wait(6s)
+  expect is_gaffer_at_work(tab) and saved_pieces(tab) == seven
 }
 
 // Shelves one gather, and has another tab fill the shelf with copies of it.
@@ -688,7 +700,7 @@ test "however a visitor leaves, and however slow the screen, the gaffer is at wo
     tab.type("Spin", "60")
     wait(2s)
     tab.click(last_press)
-    expect becomes_true(100s, () => has_gaffer_begun(tab))
+    expect becomes_true(100s, () => is_gaffer_at_work(tab))
     expect not is_asking(tab) and saved_pieces(tab)[..before.size] == before
   }
 }
@@ -705,6 +717,34 @@ test "a control that's let go behind the question doesn't keep the gaffer away" 
     expect is_asking(tab)
     let_go_of_blow(tab, way)
     tab.press("escape")
-    expect becomes_true(100s, () => has_gaffer_begun(tab))
+    expect becomes_true(100s, () => is_gaffer_at_work(tab))
   }
+}
+
+test "a question stays up for 90 seconds, however late it's asked and whatever keys are pressed" {
+  set_time_limit(480s)
+  tab = open_studio()
+  fill_shelf(tab)
+  blow_for(tab, 2s)
+  tab.set_frame_rate(1)
+  wait(80s)
+  tab.click("Watch the gaffer")
+  wait(87s)
+  tab.press("b")
+  expect is_asking(tab)
+  wait(4s)
+  expect not is_asking(tab) and is_gaffer_at_work(tab)
+}
+
+test "time in a hidden tab doesn't cost a visitor the pipe" {
+  set_time_limit(480s)
+  tab = open_studio()
+  blow_for(tab, 2s)
+  tab.hide()
+  wait(10m)
+  tab.show()
+  tab.set_frame_rate(1)
+  wait(85s)
+  expect tab.is_visible("Watch the gaffer")
+  expect becomes_true(15s, () => is_gaffer_at_work(tab))
 }

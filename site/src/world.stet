@@ -86,11 +86,21 @@ pub fn World.step(edit self, hands: Hands, seconds: F32) {
 
   @time += seconds
   if @is_between_pieces { @change_over(seconds) } else { @work(hands, seconds) }
-  @shelf.step(@camera(), seconds)
+  @wait(seconds)
   @drop_new_offcuts()
   for edit scrap in @scraps { scrap.step(seconds) }
   @kindle_sparks(seconds)
   @sparks.step(seconds)
+}
+
+// Lets time pass for the gaffer and the shelf, without moving the glass on the pipe.
+pub fn World.wait(edit self, seconds: F32) {
+  claim @shelf.keeps_yours(old @shelf)
+  claim @has_waited(old self, seconds)
+
+  @idle_seconds += seconds
+  if @idle_seconds > patience_seconds { @hand_to_gaffer() }
+  @shelf.step(@camera(), seconds)
 }
 
 // Either the gaffer has the pipe, or these seconds have counted toward the 90 that he waits.
@@ -107,11 +117,9 @@ fn World.work(edit self, hands: Hands, seconds: F32) {
   }
 
   @bench.step(hands, seconds)
-  @idle_seconds += seconds
   if hands.is_pressing or hands.is_blowing { @idle_seconds = 0 }
   resting = Hands { tool: hands.tool, aim: hands.aim }
   if hands != resting { @is_touched = true }
-  if @idle_seconds > patience_seconds { @hand_to_gaffer() }
 }
 
 // The visitor carries on with whatever is on the pipe.
@@ -133,7 +141,7 @@ pub fn World.make_room(edit self) {
 }
 
 // The gaffer shelves the visitor's work, if they've done any, and starts on a new piece. If there's
-// no room for it, the pipe stays with the visitor.
+// no room for it, it's discarded.
 pub fn World.hand_to_gaffer(edit self) {
   claim @gaffer is not none
   claim @shelf.keeps_yours(old @shelf)
@@ -141,11 +149,11 @@ pub fn World.hand_to_gaffer(edit self) {
     if yours_in(old @shelf.vessels).size < 7 {
       @has_shelved(old self)
     } else {
-      identical(self, old self)
+      identical(@shelf, old @shelf)
     }
   }
 
-  if @gaffer is not none or @gaffer_needs_room() { return }
+  if @gaffer is not none { return }
   if @is_touched { @finish() }
   @gaffer = Gaffer(@recipe_number)
   @start_over()
