@@ -14,8 +14,9 @@ import ./shelf { Collection, Shelf }
 import ./visitor
 import ./world { World }
 
-// A visitor's piece only leaves the shelf if they've agreed to it.
+// A visitor's piece only leaves the shelf if someone has agreed to it, and only to make room.
 claim before Shelf.give_up_your_oldest(_) { dialog.confirm returned true }
+claim never uses Shelf.give_up_your_oldest except [World.make_room]
 
 const step_seconds = 1.0 / 60.0
 
@@ -93,13 +94,12 @@ task play {
 // Returns whether the visitor has made room on the shelf.
 fn ask_for_room() -> Bool {
   has_agreed = await dialog.confirm(
-    "Give up your oldest piece?",
-    detail: "The shelf holds seven of yours, so this one would take its place.",
-    accept: "Give it up",
-    decline: "Keep it",
+    "Replace the oldest visitor's piece?",
+    detail: "The shelf holds seven visitors' pieces, and the oldest may be someone else's.",
+    accept: "Replace it",
+    decline: "Not now",
     is_destructive: true,
   )
-
 
   // Either answer shows that somebody is still here.
   @studio.hand_to_visitor()

@@ -275,13 +275,13 @@ test "a visitor with seven pieces is asked before an eighth is shelved, and the 
     tab.click(button)
     figures = tab.texts(css("dd"))
     wait(2s)
-    expect tab.is_visible("Give up your oldest piece?")
-    tab.click("Keep it")
+    expect tab.is_visible("Replace the oldest visitor's piece?")
+    tab.click("Not now")
     expect figures.size == 6 and tab.texts(css("dd")) == figures
     expect not tab.is_visible("The flask cools, and goes on the shelf.")
 
     tab.click(button)
-    tab.click("Give it up")
+    tab.click("Replace it")
     expect tab.is_visible("The flask cools, and goes on the shelf.")
     wait(5s)
   }
@@ -657,7 +657,7 @@ fn bring_up_question(tab: BrowserTab) -> List<Keepsake> {
   saved_pieces(tab)
 }
 
-fn is_asking(tab: BrowserTab) -> Bool { tab.is_visible("Give up your oldest piece?") }
+fn is_asking(tab: BrowserTab) -> Bool { tab.is_visible("Replace the oldest visitor's piece?") }
 
 test "a question that's left unanswered closes as a no, and the gaffer takes the pipe" {
   set_time_limit(960s)
@@ -675,7 +675,7 @@ test "a visitor who answers no keeps the pipe, with a fresh 90 seconds" {
   tab = open_studio()
   seven = bring_up_question(tab)
   wait(85s)
-  tab.click("Keep it")
+  tab.click("Not now")
   wait(85s)
   expect caption(tab) == "Below 700 °C nothing flows. Reheat it, or shelve your flask."
   wait(6s)
@@ -747,4 +747,24 @@ test "time in a hidden tab doesn't cost a visitor the pipe" {
   wait(85s)
   expect tab.is_visible("Watch the gaffer")
   expect becomes_true(15s, () => is_gaffer_at_work(tab))
+}
+
+test "one yes replaces just the oldest piece, even if two tabs are asking at once" {
+  set_time_limit(960s)
+  one = open_studio()
+  seven = bring_up_question(one)
+  other = open_studio()
+  blow_for(other, 1s)
+  other.click("Watch the gaffer")
+  expect is_asking(one) and is_asking(other)
+
+  one.click("Replace it")
+  wait(1s)
+  after_one = saved_pieces(one)
+  expect after_one.size == 7 and after_one[..6] == seven[1..] and not seven.has(after_one[6])
+
+  other.click("Replace it")
+  wait(1s)
+  after_both = saved_pieces(one)
+  expect after_both.size == 7 and after_both[..6] == after_one[1..]
 }

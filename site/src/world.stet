@@ -137,6 +137,9 @@ pub fn World.needs_room(self) -> Bool {
 pub fn World.gaffer_needs_room(self) -> Bool { @is_touched and @needs_room() }
 
 pub fn World.make_room(edit self) {
+  spec yours = yours_in(old @shelf.vessels)
+  claim identical(yours_in(@shelf.vessels), if old @needs_room() { yours[1..] } else { yours })
+
   if @needs_room() { @shelf.give_up_your_oldest() }
 }
 
