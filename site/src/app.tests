@@ -768,3 +768,35 @@ test "one yes replaces just the oldest piece, even if two tabs are asking at onc
   after_both = saved_pieces(one)
   expect after_both.size == 7 and after_both[..6] == after_one[1..]
 }
+
+// ## What counts as work
+
+test "a tap on the bare room saves nothing, but a band of color does" {
+  set_time_limit(960s)
+  tab = open_to_watch()
+  for (tool, at, count) in [("Torch", vec2(30, 2), 0), ("Cobalt", vec2(-6, -3), 1)] {
+    tab.set_frame_rate(10)
+    tab.click("Try it yourself")
+    wait(1s)
+    use_tool(tab, tool, at, 300ms)
+    tab.set_frame_rate(1)
+    wait(100s)
+    expect is_gaffer_at_work(tab) and saved_pieces(tab).size == count
+  }
+}
+
+test "a tap on the bare room takes the pipe from the gaffer, but doesn't save his half-made plate" {
+  set_time_limit(480s)
+  tab = open_to_watch()
+  wait(7s)
+  expect caption(tab) == "A plate begins as a bubble."
+  point_at(tab, vec2(32, 2))
+  tab.pointer_down()
+  tab.pointer_up()
+  wait(1s)
+  expect not is_gaffer_at_work(tab)
+
+  tab.set_frame_rate(1)
+  wait(99s)
+  expect is_gaffer_at_work(tab) and saved_pieces(tab).is_empty()
+}
