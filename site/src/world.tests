@@ -1,5 +1,6 @@
 import shading { vec2 }
 import ./glass/cell { glass_in }
+import ./tools { Tool }
 
 fn visited() -> World {
   var world = World()
@@ -70,6 +71,57 @@ test "a piece that was only spun is still the visitor's work" {
   run(edit world, Hands { spin: 1 }, 2)
   world.hand_to_gaffer()
   expect world.shelf.vessels.last()?.maker == :visitor
+}
+
+fn after_tap(take world: World, hands: Hands) -> World {
+  world.hand_to_visitor()
+  world.step(hands, 1.0 / 15.0)
+  world
+}
+
+fn is_saved_on_leaving(take world: World) -> Bool {
+  world.hand_to_gaffer()
+  world.shelf.collection().pieces.size == 1
+}
+
+test "anywhere in the room, a press is work if it tells on the glass, and not if it doesn't" {
+  set_time_limit(120s)
+  tool = each(Tool.torch, Tool.jacks, Tool.paddle, Tool.shears, Tool.color(:ruby))
+
+  // Color leaves no mark on set glass that it reaches, so the jacks show where it does reach.
+  feeler = if tool is :color(_) { Tool.jacks } else { tool }
+
+  // This is a fresh gather, or else the bubble for the gaffer's plate.
+  var world = World()
+  run(edit world, Hands {}, each(0, 7))
+  left_alone = after_tap(world, Hands {}).bench.piece.cells
+  for x in -50..=50 by 4 {
+    for y in -32..=32 by 4 {
+      hands = Hands { tool, aim: vec2(F32(x), F32(y)), is_pressing: true }
+      tapped = after_tap(world, hands)
+      cells = after_tap(world, Hands { ..hands, tool: feeler }).bench.piece.cells
+      if tool == :torch {
+        // A flame has no sharp edge, so the faintest warmth may count or not.
+        warmth = List.filled_by(cells.size, k => cells[k].heat - left_alone[k].heat).max() else 0
+        if warmth == 0 or warmth >= 10 { expect is_saved_on_leaving(tapped) == (warmth > 0) }
+      } else {
+        expect is_saved_on_leaving(tapped) == (cells != left_alone)
+      }
+    }
+  }
+}
+
+test "working the pipe is work, even with a tool pressed on the bare room" {
+  stray = Hands { aim: vec2(30, -25), is_pressing: each(false, true) }
+  world = World()
+  for hands in [
+    Hands { ..stray, is_blowing: true },
+    Hands { ..stray, is_reheating: true },
+    Hands { ..stray, spin: 0 },
+    Hands { ..stray, tilt: 0.2 },
+  ] {
+    expect is_saved_on_leaving(after_tap(world, hands))
+  }
 }
 
 // ## The visitor's pieces
