@@ -65,6 +65,13 @@ pub fn Bench.pose(self) -> Pose {
 
 pub fn Bench.edges(self) -> List<Edge> { outline(@piece.cells, @pose()) }
 
+// Anything is work but rolling the pipe, holding a tool, or pressing it out of reach of the glass.
+pub fn Bench.is_worked_by(self, hands: Hands) -> Bool {
+  resting = Hands { tool: hands.tool, aim: hands.aim, is_pressing: hands.is_pressing }
+  if hands != resting { return true }
+  hands.is_pressing and hands.aim is some(aim) and hands.tool.reaches(@edges(), aim)
+}
+
 pub fn Bench.step(edit self, hands: Hands, seconds: F32) {
   claim @piece.comes_from(old @piece)
 

@@ -12,12 +12,21 @@ pub type Tool = torch | jacks | paddle | shears | color(Color)
 // The shears can't get closer to the pipe than this many cells.
 const shortest_stub = 4
 
+// At this distance, the torch has a ten-thousandth of its strength left.
+const flame_reach: F32 = 12
+
 // The edge that a tool takes hold of, if there's one in reach. A tool reaches across the piece much
 // more readily than along it.
 pub fn grip(edges: [Edge], aim: Vec2) -> Size? {
   efforts = edges.map(edge => edge.way_to(aim).x.abs() + 0.2 * edge.way_to(aim).y.abs())
   least = try efforts.min()
   if least < 6 { efforts.find(least) } else { none }
+}
+
+// The torch can be held as far off as any tool, but its heat doesn't carry that far.
+pub fn Tool.reaches(self, edges: [Edge], aim: Vec2) -> Bool {
+  if grip(edges, aim) is none { return false }
+  self != :torch or edges.any(edge => edge.gap_to(aim) < flame_reach)
 }
 
 pub fn torch(edit piece: Piece, edges: [Edge], aim: Vec2, seconds: F32) {

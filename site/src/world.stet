@@ -116,10 +116,9 @@ fn World.work(edit self, hands: Hands, seconds: F32) {
     return
   }
 
+  if @bench.is_worked_by(hands) { @is_touched = true }
   @bench.step(hands, seconds)
   if hands.is_pressing or hands.is_blowing { @idle_seconds = 0 }
-  resting = Hands { tool: hands.tool, aim: hands.aim }
-  if hands != resting { @is_touched = true }
 }
 
 // The visitor carries on with whatever is on the pipe.
