@@ -1,7 +1,7 @@
 import json
 import shading { Vec2, vec2 }
 import test_tabs { BrowserTab, TestColor, becomes_true, css, open_blank_tab, open_tab, wait }
-import ./shelf { Keepsake }
+import ./shelf { Keepsake, first_shelf }
 import ./stage
 
 with test_tabs
@@ -244,6 +244,16 @@ test "the studio still opens if what was saved is damaged, and leaves that alone
   tab.reload()
   let_pass(tab, 7s)
   expect tab.is_visible("A plate begins as a bubble.") and tab.stored(:local, "shelf") == damaged
+}
+
+test "a shelf that an earlier version saved is kept as it was, and can be added to" {
+  set_time_limit(480s)
+  tab = open_to_watch()
+  tab.store(:local, "shelf", first_shelf)
+  tab.reload()
+  shelve_gathers(tab, 1)
+  pieces = saved_pieces(tab)
+  expect pieces.size == 4 and pieces[..3] == json.decode<Collection>(first_shelf).pieces
 }
 
 fn shelve_gathers(tab: BrowserTab, count: Int) {

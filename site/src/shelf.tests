@@ -47,6 +47,19 @@ test "a saved piece comes back with the same shape, thickness and color" {
   expect restored == shelf
 }
 
+// The first version to save a shelf wrote this, for a bare gather, a gourd and a plate.
+pub const first_shelf: Str = embed "first_shelf.json"
+
+test "a shelf from before there were lumps and gourds opens, and stands as it did" {
+  var shelf = Shelf()
+  shelf.restore(json.decode<Collection>(first_shelf))
+  shelf.step(stage.camera(1.6), 60)
+  expect json.encode(shelf.collection()) == first_shelf.trim()
+  expect shelf.vessels.map(vessel => vessel.keepsake.form) == [:flask, :bottle, :plate]
+  expect shelf.vessels.map(vessel => (vessel.placement.angle, vessel.placement.lean))
+    == [(pi / 2, -0.2), (pi / 2, -0.2), (-pi / 2, 1.3)]
+}
+
 test "pieces cool, and stand apart and in view whatever the window's shape" {
   camera = stage.camera(each(0.45, 0.75, 1.0, 1.6, 2.4))
   var shelf = Shelf()
