@@ -160,3 +160,39 @@ test "a visitor who makes room gives up their oldest piece, and only if they hav
   world.finish()
   expect widths_of_yours(world).size == 7 and widths_of_yours(world)[..6] == before[count - 6..]
 }
+
+// ## What a piece is called
+
+fn caption_on_shelving(hands: Hands, seconds: Int) -> Text {
+  var world = visited()
+  run(edit world, hands, seconds)
+  world.finish()
+  world.caption()
+}
+
+test "a bare gather is a lump, even once it has hung, and a bubble is a flask" {
+  expect caption_on_shelving(Hands {}, 0) == "The lump cools, and goes on the shelf."
+  expect caption_on_shelving(Hands { tilt: 1 }, 9) == "The lump cools, and goes on the shelf."
+  expect caption_on_shelving(Hands { is_blowing: true }, 4)
+    == "The flask cools, and goes on the shelf."
+}
+
+// Lets the gaffer make and shelve a piece, in the page's own steps, and returns all that's said.
+fn watch_a_piece(edit world: World) -> List<Text> {
+  while world.is_between_pieces { world.step(Hands {}, 1.0 / 60.0) }
+  var said = List<Text>()
+  while not world.is_between_pieces {
+    world.step(Hands {}, 1.0 / 60.0)
+    if said.last() != world.caption() { said.push(world.caption()) }
+  }
+
+  said
+}
+
+test "the gaffer's gourd is shelved as a gourd" {
+  var world = World()
+  for _ in 0..3 { _ = watch_a_piece(edit world) }
+  said = watch_a_piece(edit world)
+  expect said.has("This one will be a gourd.")
+  expect said.last() == "The gourd cools, and goes on the shelf."
+}
