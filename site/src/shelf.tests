@@ -1,5 +1,9 @@
-import ./gaffer { make }
+import ./bench { Bench, Hands }
+import ./gaffer { Gaffer, make }
+import ./glass/gather { gather }
 import ./glass/samples { even_globe, globe }
+import ./outline { place_on }
+import ./tools { Tool }
 
 fn globe_cut_at(keep: Size) -> Piece {
   var piece = even_globe(1000)
@@ -76,4 +80,52 @@ test "pieces cool, and stand apart and in view whatever the window's shape" {
         or box.bottom_right.y < boxes[k - 1].top_left.y
     }
   }
+}
+
+// ## Names for whatever is made
+
+// The tool is held where this share of the glass is between it and the pipe.
+fn work(edit bench: Bench, hands: Hands, seconds: Int, share: F32 = 0) {
+  for _ in 0..seconds * 30 {
+    bench.step(Hands { ..hands, aim: place_on(bench.edges(), share) }, 1.0 / 30.0)
+  }
+}
+
+test "a gather that's worked without breath is a lump" {
+  set_time_limit(120s)
+  var bench = Bench(gather(each(0.95, 1.05)))
+  tool = each(Tool.torch, Tool.jacks, Tool.paddle)
+  hands = Hands { tool, is_pressing: true, spin: each(0.0, 1.0), tilt: each(0.0, 1.0) }
+  work(edit bench, hands, 6, share: each(0.1, 0.5, 0.9))
+  expect Form.of(bench.piece).name == "lump"
+}
+
+test "a bubble of any size is a gourd once it's well pinched, but not for a dent" {
+  set_time_limit(120s)
+  var bench = Bench(gather(each(0.95, 1.05)))
+  work(edit bench, Hands { is_blowing: true }, each(2..=5))
+  (jacks, share) = (Hands { tool: :jacks, is_pressing: true }, F32(each(4..=7)) / 10)
+  work(edit bench, jacks, 1, share: share)
+  expect Form.of(bench.piece) is :flask | :bottle
+  work(edit bench, jacks, 3, share: share)
+  expect Form.of(bench.piece).name == "gourd"
+}
+
+test "a neck that's drawn out by hanging isn't a waist, however fine it gets" {
+  set_time_limit(120s)
+  var bench = Bench(gather())
+  work(edit bench, Hands { is_blowing: true }, each(1, 2, 4))
+  share: F32 = each(0.05, 0.15, 0.3)
+  for _ in 0..15 {
+    work(edit bench, Hands { tilt: 1, is_pressing: true }, 1, share: share)
+    if bench.piece.is_sealed() { expect Form.of(bench.piece) is :flask | :bottle }
+  }
+}
+
+test "the gaffer's pieces keep their names, from the smallest gather to the largest" {
+  set_time_limit(120s)
+  number = each(0..5)
+  var gaffer = Gaffer(number), bench = Bench(gather(F32(each(95..=105)) / 100), withdrawn: 1)
+  while not gaffer.is_done() { bench.step(gaffer.work(bench, 1.0 / 60.0), 1.0 / 60.0) }
+  expect Form.of(bench.piece).name == ["plate", "bottle", "bowl", "gourd", "vase"][number]
 }

@@ -189,10 +189,14 @@ fn watch_a_piece(edit world: World) -> List<Text> {
   said
 }
 
-test "the gaffer's gourd is shelved as a gourd" {
+test "each of the gaffer's 35 pairings is shelved under the name that he gave it" {
+  set_time_limit(240s)
   var world = World()
-  for _ in 0..3 { _ = watch_a_piece(edit world) }
-  said = watch_a_piece(edit world)
-  expect said.has("This one will be a gourd.")
-  expect said.last() == "The gourd cools, and goes on the shelf."
+  for _ in 0..7 {
+    for name in ["plate", "bottle", "bowl", "gourd", "vase"] {
+      var said = watch_a_piece(edit world)
+      expect said.pop() == "The {name} cools, and goes on the shelf."
+      expect said.any(words => words.lower_ascii().contains("a {name}"))
+    }
+  }
 }
