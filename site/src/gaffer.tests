@@ -3,7 +3,7 @@ import ./shelf { Form }
 
 test "each recipe makes what it's meant to, in color" {
   number = each(0..15)
-  forms: List<Form> = [:plate, :bottle, :bowl, :bottle, :vase]
+  forms: List<Form> = [:plate, :bottle, :bowl, :gourd, :vase]
   piece = make(number, each(1.0 / 60.0, 1.0 / 15.0))
   expect Form.of(piece) == forms[number % 5]
   expect piece.offcuts.size <= 1

@@ -19,12 +19,22 @@ pub table Form | angle: F32 | lean: F32 {
   vase         | -pi / 2    | 0.25
   bowl         | -pi / 2    | 0.35
   plate        | -pi / 2    | 1.3
+  gourd        | pi / 2     | -0.2
+  lump         | pi / 2     | -0.2
 }
+
+// A neck that's only drawn out dips by about half as much as a gourd's waist must.
+const shallowest_waist: F32 = 1
+
+// This is a share of the glass's own volume. A gather's hollow is 0.38, or 0.57 after one puff.
+const smallest_bubble: F32 = 2.0 / 3.0
 
 pub fn Form.of(piece: Piece) -> Form {
   rings = wall.measure(piece.cells)
   slenderness = wall.reach(rings) / (2 * wall.widest(rings))
   if piece.is_sealed() {
+    if wall.waist_depth(rings) >= shallowest_waist { return :gourd }
+    if wall.hollow(rings) < smallest_bubble * rings.sum(ring => ring.volume) { return :lump }
     return if slenderness > 1.3 { :bottle } else { :flask }
   }
 

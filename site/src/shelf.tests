@@ -21,6 +21,11 @@ test "a piece is named for its shape" {
   expect [27, 15, 7].map(keep => Form.of(globe_cut_at(keep))) == [:vase, :bowl, :plate]
 }
 
+test "a lump and a gourd stand as a flask does" {
+  form = each(Form.lump, Form.gourd)
+  expect (form.angle, form.lean) == (Form.flask.angle, Form.flask.lean)
+}
+
 test "each part of a shelved piece keeps its own thickness" {
   piece = globe(_ => 1000, k => if k < 15 { 0.2 } else { 1.4 })
   var shelf = Shelf()
@@ -91,13 +96,18 @@ fn work(edit bench: Bench, hands: Hands, seconds: Int, share: F32 = 0) {
   }
 }
 
-test "a gather that's worked without breath is a lump" {
+test "a gather that's worked without breath is a lump, until it drips off and is open" {
   set_time_limit(120s)
   var bench = Bench(gather(each(0.95, 1.05)))
   tool = each(Tool.torch, Tool.jacks, Tool.paddle)
   hands = Hands { tool, is_pressing: true, spin: each(0.0, 1.0), tilt: each(0.0, 1.0) }
-  work(edit bench, hands, 6, share: each(0.1, 0.5, 0.9))
-  expect Form.of(bench.piece).name == "lump"
+  share: F32 = each(0.1, 0.5, 0.9)
+
+  // A longer spin can stretch the hollow as far as breath does.
+  for _ in 0..(if hands.spin == 1 { 5 } else { 15 }) {
+    work(edit bench, hands, 1, share: share)
+    expect (Form.of(bench.piece) == :lump) == bench.piece.is_sealed()
+  }
 }
 
 test "a bubble of any size is a gourd once it's well pinched, but not for a dent" {
@@ -108,7 +118,7 @@ test "a bubble of any size is a gourd once it's well pinched, but not for a dent
   work(edit bench, jacks, 1, share: share)
   expect Form.of(bench.piece) is :flask | :bottle
   work(edit bench, jacks, 3, share: share)
-  expect Form.of(bench.piece).name == "gourd"
+  expect Form.of(bench.piece) == :gourd
 }
 
 test "a neck that's drawn out by hanging isn't a waist, however fine it gets" {

@@ -44,7 +44,7 @@ test "left alone, the gaffer fills the shelf and carries on" {
   var world = World()
   run(edit world, Hands {}, 130)
   expect world.shelf.vessels.map(vessel => vessel.keepsake.form.name).join(" ")
-    == "bottle bowl bottle vase plate bottle bowl bottle"
+    == "bottle bowl gourd vase plate bottle bowl gourd"
 }
 
 test "the gaffer shelves a piece that a visitor has walked away from" {

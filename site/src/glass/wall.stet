@@ -1,6 +1,6 @@
 // Measurements of the wall, which follow from its cells. A place in the wall is a Vec2 whose x is
 // the distance along the axis from the pipe's end, and whose y is the radius.
-import math { tau }
+import math { pi, tau }
 import shading { Vec2, vec2 }
 import ./cell { Cell, softening_point }
 
@@ -55,3 +55,18 @@ pub fn widest(rings: [Ring]) -> F32 { rings.map(ring => ring.far.y).max() else 0
 pub fn reach(rings: [Ring]) -> F32 { rings.map(ring => ring.far.x).max() else 0 }
 
 pub fn thinnest(rings: [Ring]) -> F32 { rings.map(ring => ring.thickness).min() else 0 }
+
+// The volume that the middle of the wall encloses.
+pub fn hollow(rings: [Ring]) -> F32 {
+  rings.sum(ring => pi * ring.middle().y.powi(2) * (ring.far.x - ring.near.x))
+}
+
+// The most that the radius dips between two bulges, measured from the smaller of them.
+pub fn waist_depth(rings: [Ring]) -> F32 {
+  var depth: F32 = 0
+  for k, ring in rings {
+    depth = max(depth, min(widest(rings[..=k]), widest(rings[k..])) - ring.far.y)
+  }
+
+  depth
+}
