@@ -810,3 +810,44 @@ test "a tap on the bare room takes the pipe from the gaffer, but doesn't save hi
   wait(99s)
   expect is_gaffer_at_work(tab) and saved_pieces(tab).is_empty()
 }
+
+// ## Mishaps
+
+fn is_open(tab: BrowserTab) -> Bool { tab.texts(css("dd"))[2] == "open" }
+
+fn with_reheated_bubble(breath: Duration) -> BrowserTab {
+  tab = open_to_watch()
+  tab.click("Try it yourself")
+  blow_for(tab, breath)
+  tab.click("Reheat")
+  wait(3s)
+  tab
+}
+
+test "a burst is announced for four seconds, and then the set stub gets advice, with Blow held" {
+  set_time_limit(480s)
+  tab = with_reheated_bubble(4s)
+  hold_blow(tab, :mouse)
+  expect becomes_true(20s, () => is_open(tab))
+  for _ in 0..38 {
+    expect caption(tab) == "The bubble burst."
+    wait(100ms)
+  }
+
+  wait(300ms)
+  expect is_blowing(tab) and caption(tab).starts_with("Below 700 °C nothing flows.")
+}
+
+fn hang_until_it_drops(tab: BrowserTab) {
+  tab.type("Tilt", "100")
+  expect becomes_true(20s, () => is_open(tab))
+  expect caption(tab) == "The glass tore away."
+}
+
+test "a hanging bubble that drops is said to tear away, until Gather is pressed" {
+  set_time_limit(480s)
+  tab = with_reheated_bubble(2s)
+  hang_until_it_drops(tab)
+  tab.click("Gather")
+  expect caption(tab).starts_with("Hold the torch")
+}
