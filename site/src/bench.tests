@@ -137,7 +137,7 @@ const kit: List<Tool> = [
   :torch, :torch, :torch, :jacks, :jacks, :paddle, :paddle, :color(:ruby), :shears,
 ]
 
-fn random_hands(edit rng: random.Rng) -> Hands {
+pub fn random_hands(edit rng: random.Rng) -> Hands {
   Hands {
     tool: kit[rng.below(kit.size)],
     aim: vec2(F32(rng.below(24) - 13), F32(rng.below(20) - 8)),

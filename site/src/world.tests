@@ -1,5 +1,8 @@
+import random
 import shading { vec2 }
+import ./bench { random_hands }
 import ./glass/cell { glass_in }
+import ./outline { place_on }
 import ./tools { Tool }
 
 fn visited() -> World {
@@ -199,4 +202,45 @@ test "each of the gaffer's 35 pairings is shelved under the name that he gave it
       expect said.any(words => words.lower_ascii().contains("a {name}"))
     }
   }
+}
+
+// ## Mishaps
+
+// The steps are a 64th of a second, so that four seconds are exactly 256 of them.
+test "whatever a visitor does, the advice puts lost glass first, and set glass next" {
+  set_time_limit(240s)
+  fresh = visited()
+  var heard = Set<Text>()
+  for seed in 0..40 {
+    var rng = random.new(seed), world = copy fresh, since_burst = 256, since_tear = 256
+    for _ in 0..6 {
+      hands = Hands { ..random_hands(edit rng), aim: place_on(world.bench.edges(), 0.7) }
+      for _ in 0..rng.below(700) {
+        before = copy world.bench
+        world.step(hands, 1.0 / 64.0)
+        piece = world.bench.piece
+        is_snip = hands.tool == :shears and hands.is_pressing and not before.hands.is_pressing
+        cuts = if is_snip and before.piece.cells.size > 4 { 1 } else { 0 }
+        if piece.offcuts.size > before.piece.offcuts.size + cuts {
+          if piece.offcuts.size == 1 and hands.is_blowing {
+            since_burst = 0
+          } else {
+            since_tear = 0
+          }
+        }
+
+        (since_burst, since_tear) = (since_burst + 1, since_tear + 1)
+        words = world.caption().cut('.').0
+        is_set = piece.cells.all(cell => cell.heat < 700_000)
+        expect (words == "The bubble burst") == (since_burst < 256)
+        expect (words == "The glass tore away") == (since_tear < 256 <= since_burst)
+        expect (words == "Below 700 °C nothing flows")
+          == (is_set and min(since_burst, since_tear) >= 256)
+        heard.add(words)
+      }
+    }
+  }
+
+  expect heard.has("The bubble burst") and heard.has("The glass tore away")
+  expect heard.has("Below 700 °C nothing flows")
 }
