@@ -7,10 +7,10 @@ import ./tools { Tool }
 
 pub fn advice(piece: Piece, hands: Hands) -> Text {
   rings = wall.measure(piece.cells)
-  if hands.is_blowing and not piece.is_sealed() {
-    "It's open, so your breath goes straight through. Spin it instead."
-  } else if not piece.cells.any(cell => cell.is_soft()) {
+  if not piece.cells.any(cell => cell.is_soft()) {
     "Below 700 °C nothing flows. Reheat it, or shelve your {Form.of(piece).name}."
+  } else if hands.is_blowing and not piece.is_sealed() {
+    "It's open, so your breath goes straight through. Spin it instead."
   } else if piece.is_sealed() and (wall.thinnest(rings) < 0.15 or wall.widest(rings) > 15) {
     "Careful! Much more breath and it will burst."
   } else if hands.spin < 0.1 and hands.tilt < 0.8 {

@@ -117,6 +117,7 @@ action finish() {
   skip if running
 
   @studio.hand_to_visitor()
+  @studio.forget_mishaps()
   if @studio.needs_room() and not await ask_for_room() { return }
   @studio.finish()
   visitor.steady_pipe()

@@ -692,10 +692,9 @@ test "a visitor who answers no keeps the pipe, with a fresh 90 seconds" {
   expect is_gaffer_at_work(tab) and saved_pieces(tab) == seven
 }
 
-// Shelves one gather, and has another tab fill the shelf with copies of it.
+// The page hears this as another tab's shelving of seven gathers.
 fn fill_shelf(tab: BrowserTab) {
-  shelve_gathers(tab, 1)
-  full = Collection { pieces: List.filled(7, saved_pieces(tab)[0]) }
+  full = Collection { pieces: List.filled(7, json.decode<Collection>(first_shelf).pieces[0]) }
   tab.store(:local, "shelf", json.encode(full))
 }
 
@@ -850,4 +849,14 @@ test "a hanging bubble that drops is said to tear away, until Gather is pressed"
   hang_until_it_drops(tab)
   tab.click("Gather")
   expect caption(tab).starts_with("Hold the torch")
+}
+
+test "Shelve ends the words about a mishap, even if there's no room for the piece" {
+  set_time_limit(480s)
+  tab = with_reheated_bubble(2s)
+  fill_shelf(tab)
+  hang_until_it_drops(tab)
+  tab.click("Shelve")
+  tab.click("Not now")
+  expect is_open(tab) and caption(tab) != "The glass tore away."
 }

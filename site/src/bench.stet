@@ -7,6 +7,7 @@ import ./glass/heat
 import ./glass/piece { Piece }
 import ./glass/stretch { Load, Press }
 import ./glass/wall
+import ./mishaps { Mishap }
 import ./outline { Edge, Placement, Pose, bounds, outline }
 import ./stage
 import ./tools { Tool }
@@ -31,12 +32,14 @@ pub data Hands {
 // `spin`, `tilt`, `breath`, `effort` and `carried` each follow the hands smoothly, from 0 to 1.
 // `withdrawn` is 1 when the pipe has been drawn back out of sight, to gather more glass.
 // `lift` is how far the pipe has been raised, to keep the glass off the floor.
+// `mishap` is how the latest step lost glass, if it did and the shears weren't the cause.
 pub type Bench {
   pub readonly piece: Piece,
   pub readonly hands: Hands = Hands {},
   pub readonly spin: F32 = rolling_spin,
   pub readonly breath: F32 = 0.0,
   pub readonly effort: F32 = 0.0,
+  pub readonly mishap: Mishap? = none,
   tilt: F32 = 0.0,
   turn: F32 = 0.0,
   carried: F32 = 0.0,
@@ -81,8 +84,15 @@ pub fn Bench.step(edit self, hands: Hands, seconds: F32) {
   claim @piece.comes_from(ready)
   claim identical(cold_cells(@piece.mended(ready)), cold_cells(ready.cells))
 
+  // The shears have had their turn by then, so whatever else is lost is a mishap.
+  claim (@mishap is none) == (@piece.offcuts.size == ready.offcuts.size)
+  claim (@mishap is some(:burst)) == (ready.is_sealed() and hands.is_blowing and not @piece.is_sealed())
+
   presses = @prepare(hands, seconds)
+  risk: Mishap = if @piece.is_sealed() and hands.is_blowing { :burst } else { :tear }
+  offcuts_before = @piece.offcuts.size
   flow.step(edit @piece, @load(presses), seconds)
+  @mishap = if @piece.offcuts.size > offcuts_before { risk } else { none }
   @lift = next_lift(@lift, @edges(), seconds)
 }
 

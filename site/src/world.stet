@@ -5,6 +5,7 @@ import ./bench { Bench, Hands }
 import ./figures { Figures }
 import ./gaffer { Gaffer, gather_for, make }
 import ./glass/gather { gather }
+import ./mishaps { News }
 import ./scraps { Scrap }
 import ./shelf { Collection, Maker, Shelf, Vessel, yours_in }
 import ./sparks { Sparks }
@@ -28,6 +29,7 @@ pub type World {
   recipe_number: Size = first_pieces,
   is_touched: Bool = false,
   idle_seconds: F32 = 0.0,
+  news: News = News(),
   aspect: F32 = 1.6,
   time: F64 = 0.0,
 }
@@ -75,8 +77,11 @@ pub fn World.caption(self) -> Text {
     return "The {vessel.keepsake.form.name} cools, and goes on the shelf."
   }
 
-  if @gaffer is some(gaffer) { gaffer.words() } else { advice(@bench.piece, @bench.hands) }
+  if @gaffer is some(gaffer) { return gaffer.words() }
+  @news.words() else advice(@bench.piece, @bench.hands)
 }
+
+pub fn World.forget_mishaps(edit self) { @news = News() }
 
 // `hands` are the visitor's, and count for nothing while the gaffer has the pipe.
 pub fn World.step(edit self, hands: Hands, seconds: F32) {
@@ -93,13 +98,14 @@ pub fn World.step(edit self, hands: Hands, seconds: F32) {
   @sparks.step(seconds)
 }
 
-// Lets time pass for the gaffer and the shelf, without moving the glass on the pipe.
+// Lets time pass for the gaffer, the news and the shelf, without moving the glass on the pipe.
 pub fn World.wait(edit self, seconds: F32) {
   claim @shelf.keeps_yours(old @shelf)
   claim @has_waited(old self, seconds)
 
   @idle_seconds += seconds
   if @idle_seconds > patience_seconds { @hand_to_gaffer() }
+  @news.age(seconds)
   @shelf.step(@camera(), seconds)
 }
 
@@ -118,6 +124,7 @@ fn World.work(edit self, hands: Hands, seconds: F32) {
 
   if @bench.is_worked_by(hands) { @is_touched = true }
   @bench.step(hands, seconds)
+  if @bench.mishap is some(mishap) { @news.add(mishap) }
   if hands.is_pressing or hands.is_blowing { @idle_seconds = 0 }
 }
 
@@ -198,6 +205,7 @@ fn World.gather_afresh(edit self) {
   @bench = Bench(gather_for(@recipe_number), withdrawn: 1)
   @is_touched = false
   @scraps.clear()
+  @forget_mishaps()
   @is_between_pieces = false
 }
 

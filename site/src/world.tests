@@ -244,3 +244,15 @@ test "whatever a visitor does, the advice puts lost glass first, and set glass n
   expect heard.has("The bubble burst") and heard.has("The glass tore away")
   expect heard.has("Below 700 °C nothing flows")
 }
+
+test "a bubble that's opened by the shears is no mishap, even while Blow is held" {
+  var world = visited()
+  run(edit world, Hands { is_blowing: true }, 3)
+  for _ in 0..120 {
+    world.step(
+      Hands { tool: :shears, aim: vec2(3, 2), is_pressing: true, is_blowing: true },
+      1.0 / 30.0,
+    )
+    expect world.caption() == "It's open, so your breath goes straight through. Spin it instead."
+  }
+}
