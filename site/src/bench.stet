@@ -86,7 +86,8 @@ pub fn Bench.step(edit self, hands: Hands, seconds: F32) {
 
   // The shears have had their turn by then, so whatever else is lost is a mishap.
   claim (@mishap is none) == (@piece.offcuts.size == ready.offcuts.size)
-  claim (@mishap is some(:burst)) == (ready.is_sealed() and hands.is_blowing and not @piece.is_sealed())
+  claim (@mishap is some(:burst))
+    == (ready.is_sealed() and hands.is_blowing and not @piece.is_sealed())
 
   presses = @prepare(hands, seconds)
   risk: Mishap = if @piece.is_sealed() and hands.is_blowing { :burst } else { :tear }
