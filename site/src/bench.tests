@@ -45,6 +45,23 @@ test "a gather droops toward the floor, wherever in its turn the pipe stops" {
   expect bench.edges()[bench.piece.cells.size].center.y > 3
 }
 
+fn tip_of(bench: Bench) -> Vec2 { bench.edges()[bench.piece.cells.size].center }
+
+test "a fresh gather on a still pipe drops its tip by 3 cm in ten seconds, even if it's stopped late" {
+  var bench = Bench(gather(each(0.95, 1.0, 1.05)))
+  for _ in 0..each(0, 60, 120) { bench.step(Hands {}, 1.0 / 60.0) }
+  for _ in 0..600 { bench.step(Hands { spin: 0 }, 1.0 / 60.0) }
+  expect tip_of(bench).y - 2 >= 3
+}
+
+test "at the usual spin, a gather's tip never strays 5 mm from the axis" {
+  var bench = Bench(gather(each(0.95, 1.0, 1.05)))
+  for _ in 0..1200 {
+    bench.step(Hands {}, 1.0 / 60.0)
+    expect tip_of(bench).y.is_near(2, 0.5)
+  }
+}
+
 // A globe on the bench has its middle at about (-5, 2), and its tip at (3, 2).
 fn using(tool: Tool, aim: Vec2) -> Hands { Hands { tool, aim, is_pressing: true } }
 
