@@ -199,6 +199,15 @@ test "a shelved piece stands in the window in its own color, and a fresh gather 
   expect is_molten(color_at(tab, vec2(-6.5, -2)))
 }
 
+test "a gather reads as set three seconds after it's shelved, and weighs the same" {
+  set_time_limit(480s)
+  tab = open_studio()
+  tab.click("Shelve")
+  wait(3s)
+  expect hottest(tab) < 700 and tab.texts(css("dd"))[0].ends_with("°C, set")
+  expect tab.texts(css(".weight")) == ["2,189 g", "2,189 g", "0 g"]
+}
+
 test "a shelved piece is still there after a reload" {
   set_time_limit(480s)
   tab = open_studio()

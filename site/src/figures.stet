@@ -1,5 +1,5 @@
 // The figures beside the piece.
-import ./glass/cell { glass_in, weight }
+import ./glass/cell { Millidegrees, glass_in, softening_point, weight }
 import ./glass/piece { Piece }
 import ./glass/wall
 
@@ -25,9 +25,15 @@ pub fn Figures.of(piece: Piece) -> Figures {
     grams_gathered: piece.gathered / 1_000_000,
     grams_in_piece: glass_in(piece.cells) / 1_000_000,
     grams_in_offcuts: piece.offcuts.sum(offcut => glass_in(offcut.cells)).ceil_div(1_000_000),
-    hottest_degrees: (piece.cells.map(cell => cell.heat).max() else 0) / 10_000 * 10,
+    hottest_degrees: in_tens(piece.cells.map(cell => cell.heat).max() else 0),
     thinnest_millimeters: F64(wall.thinnest(wall.measure(piece.cells)) * 10).round_to(1),
     is_soft: piece.cells.any(cell => cell.is_soft()),
     is_sealed: piece.is_sealed(),
   }
 }
+
+pub fn Figures.cooled_to(self, hottest: Millidegrees) -> Figures {
+  Figures { ..self, hottest_degrees: in_tens(hottest), is_soft: hottest >= softening_point }
+}
+
+fn in_tens(heat: Millidegrees) -> Int { heat / 10_000 * 10 }

@@ -2,7 +2,7 @@
 import json { Json }
 import math { pi, tau }
 import shading { Camera2d, Vec2, mix, modulo, smoothstep, vec2 }
-import ./glass/cell { Cell }
+import ./glass/cell { Cell, Millidegrees }
 import ./glass/heat
 import ./glass/piece { Piece }
 import ./glass/wall
@@ -73,6 +73,10 @@ fn Vessel.of(keepsake: Keepsake, maker: Maker, placement: Placement) -> Vessel {
 }
 
 pub fn Vessel.is_on_show(self) -> Bool { @age < showing_seconds }
+
+pub fn Vessel.hottest(self) -> Millidegrees {
+  @edges.map(edge => (edge.degrees * 1000).to_int_clamped()).max() else 0
+}
 
 // How brightly the lamp is lit behind a piece that's on show, from 0 to 1.
 pub fn Vessel.limelight(self) -> F32 {

@@ -69,7 +69,14 @@ pub fn World.figures(self) -> Figures {
   claim result.grams_in_piece + result.grams_in_offcuts == result.grams_gathered
   claim result.grams_gathered * 1_000_000 == @bench.piece.gathered
 
-  Figures.of(@bench.piece)
+  figures = Figures.of(@bench.piece)
+
+  // A finished piece does its cooling off the bench, as the newest on the shelf.
+  if @is_between_pieces and @shelf.vessels.last() is some(vessel) {
+    return figures.cooled_to(vessel.hottest())
+  }
+
+  figures
 }
 
 pub fn World.caption(self) -> Text {

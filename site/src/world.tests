@@ -43,6 +43,23 @@ test "a fresh gather has a swept floor, and isn't yet the visitor's work" {
   expect world.shelf.vessels.size == 5
 }
 
+test "Hottest keeps falling while a piece is on show, and the other figures stay" {
+  var world = visited()
+  at_first = world.figures()
+  world.finish()
+  var hottest = at_first.hottest_degrees
+  expect world.figures().is_soft and world.figures().hottest_degrees >= hottest - 10
+  while world.is_between_pieces {
+    shown = world.figures()
+    expect shown.hottest_degrees <= hottest and shown.is_soft == (shown.hottest_degrees >= 700)
+    expect Figures { ..shown, hottest_degrees: at_first.hottest_degrees, is_soft: true } == at_first
+    hottest = shown.hottest_degrees
+    world.step(Hands {}, 1.0 / 60.0)
+  }
+
+  expect hottest < 300 and world.figures().hottest_degrees == 1130
+}
+
 test "left alone, the gaffer fills the shelf and carries on" {
   var world = World()
   run(edit world, Hands {}, 130)
