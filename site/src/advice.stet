@@ -6,7 +6,7 @@ import ./shelf { Form }
 import ./tools { Tool }
 
 pub fn advice(piece: Piece, hands: Hands) -> Text {
-  rings = wall.measure(piece.cells)
+  rings = piece.rings()
   if not piece.cells.any(cell => cell.is_soft()) {
     "Below 700 °C nothing flows. Reheat it, or shelve your {Form.of(piece).name}."
   } else if hands.is_blowing and not piece.is_sealed() {

@@ -66,7 +66,7 @@ pub fn Bench.pose(self) -> Pose {
   }
 }
 
-pub fn Bench.edges(self) -> List<Edge> { outline(@piece.cells, @pose()) }
+pub fn Bench.edges(self) -> List<Edge> { outline(@piece.cells, @pose(), @piece.holder.base_radius) }
 
 // Anything is work but rolling the pipe, holding a tool, or pressing it out of reach of the glass.
 pub fn Bench.is_worked_by(self, hands: Hands) -> Bool {
@@ -82,7 +82,10 @@ pub fn Bench.step(edit self, hands: Hands, seconds: F32) {
   spec ready = prepared(old self, hands, seconds).0.piece
   claim only_heated_or_colored(old @piece.cells, ready.mended(old @piece))
   claim @piece.comes_from(ready)
-  claim identical(cold_cells(@piece.mended(ready)), cold_cells(ready.cells))
+  claim identical(
+    cold_cells(@piece.mended(ready), @piece.holder),
+    cold_cells(ready.cells, ready.holder),
+  )
 
   // The shears have had their turn by then, so whatever else is lost is a mishap.
   claim (@mishap is none) == (@piece.offcuts.size == ready.offcuts.size)
@@ -141,8 +144,8 @@ fn Bench.use_tool(edit self, hands: Hands, seconds: F32) -> List<Press> {
   match hands.tool {
     :torch => tools.torch(edit @piece, edges, aim, seconds)
     :color(color) => tools.add_color(edit @piece, color, edge, seconds)
-    :jacks => return tools.jacks(wall.measure(@piece.cells), edge)
-    :paddle => return tools.paddle(wall.measure(@piece.cells))
+    :jacks => return tools.jacks(@piece.rings(), edge)
+    :paddle => return tools.paddle(@piece.rings())
     :shears => {
       is_new_press = not @hands.is_pressing
       if is_new_press and tools.cutting_line(@piece, edge) is some(keep) { @piece.cut(keep) }
@@ -164,7 +167,7 @@ fn Bench.follow(edit self, hands: Hands, seconds: F32) {
 
 // The furnace is gentlest by the pipe, which stays outside its mouth.
 fn Bench.reheat(edit self, seconds: F32) {
-  rings = wall.measure(@piece.cells)
+  rings = @piece.rings()
   heat.warm(edit @piece, seconds, k => 0.06 + 0.2 * smoothstep(1, 9, rings[k].middle().length()))
 }
 

@@ -20,7 +20,7 @@ test "a gather that's only rolled keeps its shape" {
 test "five seconds of breath make a bubble twice the width of the gather" {
   blown = after(gather(), Hands { is_blowing: true }, 5)
   expect blown.is_sealed() and width_of(blown) > 2 * width_of(gather())
-  expect wall.measure(blown.cells).all(ring => ring.length < 1)
+  expect blown.rings().all(ring => ring.length < 1)
 }
 
 test "a cold bubble holds the lungs' pressure until they stop, and doesn't grow" {
@@ -95,13 +95,13 @@ test "lace lies over a color, whichever goes on first" {
 
 test "the jacks make a waist, but never close it" {
   pinched = after(even_globe(1100), using(:jacks, vec2(-7, 2)), 10)
-  waist = wall.measure(pinched.cells).filter(ring => 5 < ring.far.x < 7)
+  waist = pinched.rings().filter(ring => 5 < ring.far.x < 7)
   bore = waist.map(ring => ring.far.y - ring.thickness / 2).min() else 0
   expect 0.5 < bore < 3 and width_of(pinched) > 5
 }
 
 test "the paddle flattens the tip" {
-  rings = wall.measure(after(even_globe(1000), using(:paddle, vec2(2, 2)), 2).cells)
+  rings = after(even_globe(1000), using(:paddle, vec2(2, 2)), 2).rings()
   flat = rings.filter(ring => ring.near.x > wall.reach(rings) - 0.2)
   expect flat[0].near.y > 3
 }
@@ -120,7 +120,7 @@ test "a cut leaves a real opening, and a stub on the pipe, even in set glass" {
 
 test "leaning on the paddle doesn't crush a gather" {
   pressed = after(gather(), using(:paddle, vec2(-5, 2)), 10)
-  expect wall.measure(pressed.cells).all(ring => ring.thickness < 6)
+  expect pressed.rings().all(ring => ring.thickness < 6)
 }
 
 test "a plate that's spun in the furnace stays clear of the floor" {
@@ -172,7 +172,7 @@ test "whatever a visitor does, the glass is all there and has a sensible shape" 
     hands = random_hands(edit rng)
     for _ in 0..rng.below(500) { bench.step(hands, 1.0 / 60.0) }
 
-    (piece, rings) = (bench.piece, wall.measure(bench.piece.cells))
+    (piece, rings) = (bench.piece, bench.piece.rings())
     expect glass_in(piece.cells + piece.offcuts.flat_map(offcut => offcut.cells))
       == gather().gathered
     expect rings.size < 150
@@ -198,7 +198,7 @@ test "glass doesn't pile up without limit at a hanging lip" {
   for _ in 0..3 {
     hands = random_hands(edit rng)
     for _ in 0..rng.below(2000) { bench.step(hands, 1.0 / 60.0) }
-    expect wall.measure(bench.piece.cells).all(ring => ring.thickness < 8)
+    expect bench.piece.rings().all(ring => ring.thickness < 8)
   }
 }
 
@@ -234,7 +234,7 @@ test "without fire or shears, nothing changes a cold piece" {
 data Form { glass: Int, near_radius: F32, shape: Shape }
 
 fn forms_below(degrees: Int, piece: Piece) -> List<Form> {
-  on_pipe = Offcut { near_radius: wall.collar_radius, cells: piece.cells }
+  on_pipe = Offcut { near_radius: piece.holder.base_radius, cells: piece.cells }
   var forms = List<Form>()
   for section in (piece.offcuts + [on_pipe]).reversed() {
     var near_radius = section.near_radius

@@ -26,7 +26,7 @@ pub fn Figures.of(piece: Piece) -> Figures {
     grams_in_piece: glass_in(piece.cells) / 1_000_000,
     grams_in_offcuts: piece.offcuts.sum(offcut => glass_in(offcut.cells)).ceil_div(1_000_000),
     hottest_degrees: in_tens(piece.cells.map(cell => cell.heat).max() else 0),
-    thinnest_millimeters: F64(wall.thinnest(wall.measure(piece.cells)) * 10).round_to(1),
+    thinnest_millimeters: F64(wall.thinnest(piece.rings()) * 10).round_to(1),
     is_soft: piece.cells.any(cell => cell.is_soft()),
     is_sealed: piece.is_sealed(),
   }

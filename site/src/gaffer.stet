@@ -54,7 +54,7 @@ fn hands_for(move: Move, elapsed: F32, bench: Bench) -> Hands {
 }
 
 fn is_met(goal: Goal, piece: Piece) -> Bool {
-  rings = wall.measure(piece.cells)
+  rings = piece.rings()
   match goal {
     :width(radius) => wall.widest(rings) >= radius
     :reach(length) => wall.reach(rings) >= length

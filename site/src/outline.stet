@@ -23,7 +23,7 @@ pub data Edge {
 }
 
 // There's one more edge than there are cells.
-pub fn outline(cells: [Cell], pose: Pose, near_radius: F32 = wall.collar_radius) -> List<Edge> {
+pub fn outline(cells: [Cell], pose: Pose, near_radius: F32) -> List<Edge> {
   rings = wall.measure(cells, near_radius)
   var edges = List<Edge>(), center = pose.at, angle = pose.angle, grain: F32 = 0
   for k in 0..=cells.size {
@@ -53,6 +53,8 @@ fn outward_at(rings: [wall.Ring], edge: Int) -> Vec2 {
   (before, after) = (rings[max(edge - 1, 0)], rings[min(edge, rings.size - 1)])
   is_closed_tip = edge == rings.size and before.far.y == 0
   if is_closed_tip { return Vec2 { x: 1, y: 0 } }
+  is_closed_base = edge == 0 and after.near.y == 0
+  if is_closed_base { return Vec2 { x: -1, y: 0 } }
   (before.outward() + after.outward()).normalize_or_zero()
 }
 

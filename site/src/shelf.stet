@@ -30,7 +30,7 @@ const shallowest_waist: F32 = 1
 const smallest_bubble: F32 = 2.0 / 3.0
 
 pub fn Form.of(piece: Piece) -> Form {
-  rings = wall.measure(piece.cells)
+  rings = piece.rings()
   slenderness = wall.reach(rings) / (2 * wall.widest(rings))
   if piece.is_sealed() {
     if wall.waist_depth(rings) >= shallowest_waist { return :gourd }
@@ -68,7 +68,7 @@ pub fn Vessel.new(piece: Piece, pose: Pose, maker: Maker) -> Vessel {
 }
 
 fn Vessel.of(keepsake: Keepsake, maker: Maker, placement: Placement) -> Vessel {
-  edges = outline(keepsake.cells, Pose { at: Vec2.zero(), turn: keepsake.turn })
+  edges = outline(keepsake.cells, Pose { at: Vec2.zero(), turn: keepsake.turn }, wall.collar_radius)
   Vessel { keepsake, maker, edges, placement, turn: keepsake.turn }
 }
 

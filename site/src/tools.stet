@@ -34,7 +34,7 @@ pub fn torch(edit piece: Piece, edges: [Edge], aim: Vec2, seconds: F32) {
 }
 
 pub fn add_color(edit piece: Piece, color: Color, edge: Size, seconds: F32) {
-  for k, distance in distances_from(wall.measure(piece.cells), edge) {
+  for k, distance in distances_from(piece.rings(), edge) {
     stain = piece.cells[k].stain
     share = saturate(smoothstep(0.8, 0.5, distance) * 9 * seconds)
     piece.set_stain(k, stain.mix(color.over(stain), share))

@@ -1,6 +1,6 @@
 // The words in which claims say that cold glass doesn't flow. Nothing here runs.
 import ./cell { Cell }
-import ./wall { collar_radius }
+import ./wall { Holder }
 
 part proofs/cold
 
@@ -18,7 +18,9 @@ pub spec fn cold_glass_stayed(before: [Cell], after: [Cell]) -> Bool {
 
 // The cold cells in order, each with the radius that it begins at. This compares two walls whose
 // soft cells have been split or joined, so that their numbers no longer match.
-pub spec fn cold_cells(cells: [Cell]) -> [(F32, Cell)] { cold_cells_from(cells, collar_radius) }
+pub spec fn cold_cells(cells: [Cell], holder: Holder) -> [(F32, Cell)] {
+  cold_cells_from(cells, holder.base_radius)
+}
 
 spec fn cold_cells_from(cells: [Cell], near_radius: F32) -> [(F32, Cell)] {
   first = cells.first() else return []

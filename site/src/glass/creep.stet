@@ -9,7 +9,7 @@ import ./wall { Ring }
 pub fn creep(edit piece: Piece, load: Load, seconds: F32) {
   claim cold_glass_stayed(old piece.cells, piece.cells)
 
-  rings = wall.measure(piece.cells)
+  rings = piece.rings()
   for k in 1..piece.cells.size {
     volume = current(rings[k - 1], rings[k], load) * seconds
     glass = (volume * wall.micrograms_per_cc).to_int() else panic("the current isn't a number")

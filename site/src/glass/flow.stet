@@ -17,10 +17,13 @@ pub const widest_bubble: F32 = 17.5
 
 pub fn step(edit piece: Piece, load: Load, seconds: F32) {
   claim piece.comes_from(old piece)
-  claim identical(cold_cells(piece.mended(old piece)), cold_cells(old piece.cells))
+  claim identical(
+    cold_cells(piece.mended(old piece), piece.holder),
+    cold_cells(old piece.cells, old piece.holder),
+  )
 
   flow(edit piece, load, seconds)
-  proof cold.staying_keeps_cold_cells(old piece.cells, piece.cells)
+  proof cold.staying_keeps_cold_cells(old piece.cells, piece.cells, piece.holder)
   redivide(edit piece)
   tear(edit piece)
 }
@@ -36,9 +39,12 @@ fn flow(edit piece: Piece, load: Load, seconds: F32) {
 
 // Splits the cells that have stretched and joins those that have shrunk, so curves stay smooth.
 fn redivide(edit piece: Piece) {
-  claim identical(cold_cells(piece.cells), cold_cells(old piece.cells))
+  claim identical(
+    cold_cells(piece.cells, piece.holder),
+    cold_cells(old piece.cells, old piece.holder),
+  )
 
-  rings = wall.measure(piece.cells)
+  rings = piece.rings()
 
   // Working back from the tip leaves the numbers of the cells still to come as they were.
   var k = rings.size - 1
@@ -55,7 +61,10 @@ fn redivide(edit piece: Piece) {
 }
 
 fn halve(edit piece: Piece, k: Size, rings: [Ring]) {
-  claim identical(cold_cells(piece.cells), cold_cells(old piece.cells))
+  claim identical(
+    cold_cells(piece.cells, piece.holder),
+    cold_cells(old piece.cells, old piece.holder),
+  )
 
   (ring, cell) = (rings[k], piece.cells[k])
 
@@ -70,7 +79,7 @@ fn halve(edit piece: Piece, k: Size, rings: [Ring]) {
 
 // Lets the piece break where it can't hold, and whatever is beyond that falls as an offcut.
 fn tear(edit piece: Piece) {
-  at = breaking_point(wall.measure(piece.cells), piece.is_sealed()) else return
+  at = breaking_point(piece.rings(), piece.is_sealed()) else return
   if piece.cells.size > 1 { piece.cut(max(at, 1)) }
 }
 

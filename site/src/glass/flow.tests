@@ -61,7 +61,7 @@ test "a bubble gains cells as it grows, and bursts if it's blown too far" {
   var piece = even_globe(1100)
   run(edit piece, Load {}, 3, breath: 600)
   expect piece.is_sealed() and piece.cells.size > 40
-  expect wall.measure(piece.cells).all(ring => ring.length <= longest_cell)
+  expect piece.rings().all(ring => ring.length <= longest_cell)
 
   run(edit piece, Load {}, 20, breath: 600)
   expect not piece.is_sealed() and piece.air == 0 and width_of(piece) < widest_bubble + 0.5
@@ -155,5 +155,5 @@ test "splitting and joining cells keeps a wall's size, thickness and droop" {
   expect piece.cells.size == count
   expect reach_of(piece).is_near(reach, 0.001) and width_of(piece).is_near(radius, 0.02)
   expect droop_of(piece).is_near(0.3, 0.0001)
-  expect wall.measure(piece.cells).all(ring => ring.thickness.is_near(0.5, 0.005))
+  expect piece.rings().all(ring => ring.thickness.is_near(0.5, 0.005))
 }

@@ -26,7 +26,7 @@ pub fn cool(edit piece: Piece, seconds: F32) {
   claim only_heated(old piece, piece)
 
   before = piece.cells.map(degrees)
-  for k, ring in wall.measure(piece.cells) {
+  for k, ring in piece.rings() {
     here = before[k]
     around = (before[max(k - 1, 0)] + before[min(k + 1, before.size - 1)]) / 2
     to_room = (here - room_degrees) * (0.012 + here * 0.000022) * exposure(ring)
@@ -39,7 +39,7 @@ pub fn cool(edit piece: Piece, seconds: F32) {
 pub fn warm(edit piece: Piece, seconds: F32, strength: fn(Int) -> F32) {
   claim only_heated(old piece, piece)
 
-  for k, ring in wall.measure(piece.cells) {
+  for k, ring in piece.rings() {
     shortfall = flame_degrees - degrees(piece.cells[k])
     set_degrees(
       edit piece,

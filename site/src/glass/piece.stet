@@ -1,7 +1,8 @@
-// The piece on the pipe, and the rules that it keeps. Other modules can only change a Piece through
-// these methods, so the rules hold whatever the physics or the tools ask for.
+// The piece on the pipe or the punty, and the rules that it keeps. Other modules can only change a
+// Piece through these methods, so the rules hold whatever the physics or the tools ask for.
 import ./cell { Cell, Micrograms, Millidegrees, Shape, Stain, glass_in, weight }
 import ./cold { cold_cells, cold_glass_stayed }
+import ./wall { Holder, Ring }
 
 // `near_radius` is the radius at which the first of its cells begins.
 pub data Offcut { near_radius: F32, cells: List<Cell> }
@@ -12,6 +13,7 @@ pub type Piece {
   pub readonly cells: List<Cell>,
   pub readonly offcuts: List<Offcut> = [],
   pub readonly air: Size = 0,
+  pub readonly holder: Holder = :pipe,
 }
   // The piece and its offcuts hold exactly the glass that was gathered.
   claim weight(@cells) + @offcuts.sum(offcut => weight(offcut.cells)) == @gathered
@@ -20,16 +22,21 @@ pub type Piece {
   claim @cells.size >= 1
   // A sealed hollow really is shut: its wall ends on the axis.
   claim if @offcuts.is_empty() { @cells[@cells.size - 1].shape.radius == 0 }
+  // A piece on the punty has a closed base and an open mouth, so breath can't fill it.
+  claim if @holder == :punty { @holder.base_radius == 0 and not @offcuts.is_empty() }
 
 pub fn Piece.new(take cells: List<Cell>) -> Piece {
   require cells.size >= 1 and cells[cells.size - 1].shape.radius == 0
   claim identical(result.cells, cells) and result.is_sealed() and result.air == 0
+  claim result.holder == :pipe
 
   Piece { gathered: glass_in(cells), cells }
 }
 
 // A gather is closed at its tip, and only losing some of its wall can open it.
 pub fn Piece.is_sealed(self) -> Bool { @offcuts.is_empty() }
+
+pub fn Piece.rings(self) -> List<Ring> { wall.measure(@cells, @holder.base_radius) }
 
 // ## Air
 
@@ -109,7 +116,7 @@ pub fn Piece.reshape(edit self, at: Size, shape: Shape) {
 // Divides a soft cell in two. The part nearer the pipe gets this shape and this much of the glass.
 pub fn Piece.split(edit self, at: Size, shape: Shape, glass: Micrograms) {
   require at < @cells.size
-  claim identical(cold_cells(@cells), cold_cells(old @cells))
+  claim identical(cold_cells(@cells, @holder), cold_cells(old @cells, old @holder))
 
   // The edge at which the next cell begins stays where it is, since that cell may be cold.
   claim identical(
@@ -123,13 +130,13 @@ pub fn Piece.split(edit self, at: Size, shape: Shape, glass: Micrograms) {
   rest = Shape { radius, run: run - shape.run, bend: bend - shape.bend }
   @cells[at] = Cell { ..whole, glass: whole.glass - glass, shape: rest }
   @cells.insert(at, Cell { ..whole, glass, shape })
-  proof cold.soft_cells_swap(@cells[..at], [whole], @cells[at..at + 2], @cells[at + 2..])
+  proof cold.soft_cells_swap(@cells[..at], [whole], @cells[at..at + 2], @cells[at + 2..], @holder)
 }
 
 // Joins a cell and the next one, if both are soft.
 pub fn Piece.merge(edit self, at: Size) {
   require at + 1 < @cells.size
-  claim identical(cold_cells(@cells), cold_cells(old @cells))
+  claim identical(cold_cells(@cells, @holder), cold_cells(old @cells, old @holder))
   claim identical(
     @cells[at + 1 + @cells.size - old @cells.size].shape.radius,
     old @cells[at + 1].shape.radius,
@@ -143,7 +150,7 @@ pub fn Piece.merge(edit self, at: Size) {
   joined.receive(far.glass, far.stain)
   @cells[at] = joined
   _ = @cells.remove(at + 1)
-  proof cold.soft_cells_swap(@cells[..at], [near, far], [joined], @cells[at + 1..])
+  proof cold.soft_cells_swap(@cells[..at], [near, far], [joined], @cells[at + 1..], @holder)
 }
 
 // ## Cutting
@@ -166,7 +173,7 @@ pub spec fn Piece.comes_from(self, earlier: Piece) -> Bool {
     and every k, offcut in earlier.offcuts { identical(@offcuts[k], offcut) }
 }
 
-// Keeps this many cells on the pipe. The rest become an offcut, which opens the hollow.
+// Keeps this many cells, from the base. The rest become an offcut, which opens the hollow.
 pub fn Piece.cut(edit self, keep: Size) {
   require 1 <= keep < @cells.size
   claim identical(@cells[..], (old @cells)[..keep]) and not @is_sealed()
@@ -177,4 +184,40 @@ pub fn Piece.cut(edit self, keep: Size) {
   @offcuts.push(Offcut { near_radius: @cells[keep - 1].shape.radius, cells: @cells[keep..] })
   @cells.truncate(keep)
   @air = 0
+}
+
+// ## The punty
+
+// This is `earlier`, which was sealed, broken from the pipe and turned end for end. What stayed on
+// the pipe is its one offcut. Every other cell is as it was, between the same two radii.
+pub spec fn Piece.is_turned_from(self, earlier: Piece) -> Bool {
+  stub = earlier.cells.size - @cells.size
+  earlier.is_sealed()
+    and @holder == :punty
+    and stub >= 1
+    and @offcuts.size == 1
+    and identical(@offcuts[0].cells[..], earlier.cells[..stub])
+    and @offcuts[0].near_radius == earlier.holder.base_radius
+    and @holder.base_radius == earlier.cells[earlier.cells.size - 1].shape.radius
+    and every k, cell in @cells {
+      was = earlier.cells[earlier.cells.size - 1 - k]
+      near_radius = earlier.cells[earlier.cells.size - 2 - k].shape.radius
+      identical(cell, Cell { ..was, shape: Shape { ..was.shape, radius: near_radius } })
+    }
+}
+
+// Leaves this many cells on the pipe, as an offcut. The punty takes the rest by the tip.
+pub fn Piece.transfer(edit self, stub: Size) {
+  require @is_sealed() and 1 <= stub < @cells.size
+  claim @is_turned_from(old self) and @offcuts[0].cells.size == stub
+
+  var turned = List<Cell>()
+  for k in reverse stub..@cells.size {
+    // A cell has the radius of its far edge, which used to be its near one.
+    shape = Shape { ..@cells[k].shape, radius: @cells[k - 1].shape.radius }
+    turned.push(Cell { ..@cells[k], shape })
+  }
+
+  @offcuts.push(Offcut { near_radius: @holder.base_radius, cells: @cells[..stub] })
+  (@cells, @air, @holder) = (turned, 0, :punty)
 }

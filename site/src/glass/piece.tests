@@ -47,3 +47,17 @@ test "a cut lets the air out, and no more can be blown in" {
   piece.blow(500)
   expect piece.air == 0 and amounts(piece) == [100] and glass_in(piece.offcuts[0].cells) == 200
 }
+
+test "the punty takes a piece by its tip, and what's left on the pipe is one offcut" {
+  var piece = Piece([(10, 2), (20, 3), (30, 5), (40, 0)].map(((glass, radius)) => {
+    Cell { glass, heat: glass, shape: Shape { radius: F32(radius), run: F32(glass) } }
+  }))
+
+  piece.blow(500)
+  piece.transfer(1)
+  expect piece.holder == :punty and not piece.is_sealed() and piece.air == 0
+  expect amounts(piece) == [40, 30, 20] and piece.cells.map(cell => cell.heat) == [40, 30, 20]
+  expect piece.rings().map(ring => (ring.near.y, ring.far.y, ring.far.x))
+    == [(0, 5, 40), (5, 3, 70), (3, 2, 90)]
+  expect piece.offcuts.size == 1 and glass_in(piece.offcuts[0].cells) == 10
+}

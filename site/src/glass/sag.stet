@@ -17,7 +17,7 @@ const truing: F32 = 9
 pub fn sag(edit piece: Piece, load: Load, seconds: F32) {
   claim cold_glass_stayed(old piece.cells, piece.cells)
 
-  rings = wall.measure(piece.cells)
+  rings = piece.rings()
   sagging = mix(still_sag, turning_sag, smoothstep(0, 0.2, load.spin))
   var weight_beyond: F32 = 0, leverage: F32 = 0
   for k in reverse 0..piece.cells.size {

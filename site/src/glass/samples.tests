@@ -22,6 +22,6 @@ pub fn globe(degrees: fn(Int) -> Int, thickness: fn(Int) -> F32, radius: F32 = 8
 
 pub fn even_globe(degrees: Int) -> Piece { globe(_ => degrees, _ => 1) }
 
-pub fn width_of(piece: Piece) -> F32 { wall.widest(wall.measure(piece.cells)) }
+pub fn width_of(piece: Piece) -> F32 { wall.widest(piece.rings()) }
 
-pub fn reach_of(piece: Piece) -> F32 { wall.reach(wall.measure(piece.cells)) }
+pub fn reach_of(piece: Piece) -> F32 { wall.reach(piece.rings()) }

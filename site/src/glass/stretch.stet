@@ -46,7 +46,7 @@ pub fn Press.on_radius(cell: Size, speed: F32, firmness: F32) -> Press {
 pub fn stretch(edit piece: Piece, load: Load, seconds: F32) {
   claim cold_glass_stayed(old piece.cells, piece.cells)
 
-  rings = wall.measure(piece.cells)
+  rings = piece.rings()
   solver = drag_of(piece, rings, load).solver()
   var speeds = solver.speeds(forces_on(rings, load))
   swelling = swelling_of(rings)

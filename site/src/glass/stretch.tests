@@ -11,8 +11,7 @@ fn worked(take piece: Piece, load: Load = Load {}, breath: Size = 0, steps: Int 
 
 // The share of its thickness that a cell has left after a second of blowing.
 fn left_after_blowing(piece: Piece, at: Size) -> F32 {
-  wall.measure(worked(piece, breath: 200).cells)[at].thickness
-    / wall.measure(piece.cells)[at].thickness
+  worked(piece, breath: 200).rings()[at].thickness / piece.rings()[at].thickness
 }
 
 test "an even globe stays round as it's blown" {

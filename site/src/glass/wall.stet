@@ -1,5 +1,5 @@
 // Measurements of the wall, which follow from its cells. A place in the wall is a Vec2 whose x is
-// the distance along the axis from the pipe's end, and whose y is the radius.
+// the distance along the axis from the end of the pipe or the punty, and whose y is the radius.
 import math { pi, tau }
 import shading { Vec2, vec2 }
 import ./cell { Cell, softening_point }
@@ -7,6 +7,13 @@ import ./cell { Cell, softening_point }
 // The middle of the wall begins at this radius, where it grips the pipe.
 pub const collar_radius: F32 = 1.35
 pub const micrograms_per_cc: F32 = 2_500_000
+
+// What a piece is on, and the radius at which its wall begins there. The pipe has an open neck, but
+// the punty holds a base that's closed.
+pub table Holder | base_radius: F32 {
+  pipe           | collar_radius
+  punty          | 0
+}
 
 // A cell, measured. It runs from `near` to `far` in the direction `slope`.
 pub data Ring {
@@ -19,7 +26,7 @@ pub data Ring {
   fluidity: F32,
 }
 
-pub fn measure(cells: [Cell], near_radius: F32 = collar_radius) -> List<Ring> {
+pub fn measure(cells: [Cell], near_radius: F32) -> List<Ring> {
   var rings = List<Ring>(), near = vec2(0, near_radius)
   for cell in cells {
     far = vec2(near.x + cell.shape.run, cell.shape.radius)

@@ -15,21 +15,27 @@ proof fn cold_cells_join(near: [Cell], far: [Cell], radius: F32) {
 }
 
 // A soft stretch of the wall can be swapped for another that ends at the same radius.
-pub proof fn soft_cells_swap(near: [Cell], soft: [Cell], other: [Cell], far: [Cell]) {
+pub proof fn soft_cells_swap(
+  near: [Cell],
+  soft: [Cell],
+  other: [Cell],
+  far: [Cell],
+  holder: Holder,
+) {
   require soft.size > 0 and other.size > 0
   require identical(soft[soft.size - 1].shape.radius, other[other.size - 1].shape.radius)
   require every cell in soft { cell.is_soft() }
   require every cell in other { cell.is_soft() }
-  claim identical(cold_cells(near + (soft + far)), cold_cells(near + (other + far)))
+  claim identical(cold_cells(near + (soft + far), holder), cold_cells(near + (other + far), holder))
 
-  cold_cells_join(near, soft + far, collar_radius)
-  cold_cells_join(near, other + far, collar_radius)
+  cold_cells_join(near, soft + far, holder.base_radius)
+  cold_cells_join(near, other + far, holder.base_radius)
 
   // Neither stretch adds a cold cell.
-  soft_cells_skip(soft, far, lip_of(near, collar_radius))
+  soft_cells_skip(soft, far, lip_of(near, holder.base_radius))
 
   // Both leave the far cells beginning at the same radius.
-  soft_cells_skip(other, far, lip_of(near, collar_radius))
+  soft_cells_skip(other, far, lip_of(near, holder.base_radius))
 }
 
 proof fn soft_cells_skip(soft: [Cell], far: [Cell], radius: F32) {
@@ -39,7 +45,7 @@ proof fn soft_cells_skip(soft: [Cell], far: [Cell], radius: F32) {
   if soft.size > 0 { soft_cells_skip(soft[1..], far, soft[0].shape.radius) }
 }
 
-pub proof fn staying_keeps_cold_cells(before: [Cell], after: [Cell]) {
+pub proof fn staying_keeps_cold_cells(before: [Cell], after: [Cell], holder: Holder) {
   require cold_glass_stayed(before, after)
-  claim identical(cold_cells(before), cold_cells(after))
+  claim identical(cold_cells(before, holder), cold_cells(after, holder))
 }
