@@ -29,4 +29,5 @@ table advice_on(tool: Tool, is_sealed: Bool) -> Str {
   :jacks    | _     => "Press and hold on the glass to pinch a waist."
   :paddle   | _     => "Press and hold on the glass to flatten its end."
   :shears   | _     => "Press on the glass to cut it there."
+  :punty    | _     => "Press on the neck to break it there, and turn the piece onto the punty."
 }

@@ -1,5 +1,5 @@
-// The bench: a piece on its pipe, and what somebody's hands are doing to it.
-import math { tau }
+// The bench: a piece on its pipe or punty, and what somebody's hands are doing to it.
+import math { pi, tau }
 import shading { Vec2, cos, direction, mix, modulo, saturate, sin, smoothstep, vec2 }
 import ./glass/cold { cold_cells, only_heated_or_colored }
 import ./glass/flow
@@ -11,6 +11,7 @@ import ./mishaps { Mishap }
 import ./outline { Edge, Placement, Pose, bounds, outline }
 import ./stage
 import ./tools { Tool }
+import ./transfer { Transfer }
 
 part proofs/bench
 
@@ -32,7 +33,8 @@ pub data Hands {
 // `spin`, `tilt`, `breath`, `effort` and `carried` each follow the hands smoothly, from 0 to 1.
 // `withdrawn` is 1 when the pipe has been drawn back out of sight, to gather more glass.
 // `lift` is how far the pipe has been raised, to keep the glass off the floor.
-// `mishap` is how the latest step lost glass, if it did and the shears weren't the cause.
+// `mishap` is how the latest step lost glass, if it did and no tool was the cause.
+// `transfer` lasts for as long as the piece is seen being turned onto the punty.
 pub type Bench {
   pub readonly piece: Piece,
   pub readonly hands: Hands = Hands {},
@@ -40,6 +42,7 @@ pub type Bench {
   pub readonly breath: F32 = 0.0,
   pub readonly effort: F32 = 0.0,
   pub readonly mishap: Mishap? = none,
+  pub readonly transfer: Transfer? = none,
   tilt: F32 = 0.0,
   turn: F32 = 0.0,
   carried: F32 = 0.0,
@@ -49,6 +52,12 @@ pub type Bench {
 
 pub fn Bench.new(take piece: Piece, withdrawn: F32 = 0) -> Bench { Bench { piece, withdrawn } }
 
+// A fresh gather, on its way in. A press of the punty that's still held mustn't take this one too.
+pub fn Bench.next(self, take piece: Piece) -> Bench {
+  is_held = @hands.tool == :punty and @hands.is_pressing
+  Bench { piece, hands: if is_held { @hands } else { Hands {} }, withdrawn: 1 }
+}
+
 // How far the piece is on its way to the furnace, from 0 to 1.
 pub fn Bench.reheating(self) -> F32 { smoothstep(0, 1, @carried) }
 
@@ -56,14 +65,12 @@ pub fn Bench.reheating(self) -> F32 { smoothstep(0, 1, @carried) }
 pub fn Bench.pose(self) -> Pose {
   angle = @tilt * steepest_tilt
   at_bench = vec2(-13 + 7 * sin(angle), 2 - 15 * sin(angle))
-  at_furnace =
-    stage.furnace_at - direction(angle) * (0.6 * @piece.cells.sum(cell => cell.shape.run))
+  length = @piece.cells.sum(cell => cell.shape.run)
+  at_furnace = stage.furnace_at - direction(angle) * (0.6 * length)
   drawn_back = direction(angle) * (120 * @withdrawn.powi(3))
-  Pose {
-    at: at_bench.mix(at_furnace, @reheating()) - drawn_back - vec2(0, @lift),
-    angle,
-    turn: @turn,
-  }
+  usual = Pose { at: at_bench.mix(at_furnace, @reheating()) - drawn_back, angle, turn: @turn }
+  pose = if @transfer is some(transfer) { transfer.punty_pose(usual, length) } else { usual }
+  Pose { ..pose, at: pose.at - vec2(0, @lift) }
 }
 
 pub fn Bench.edges(self) -> List<Edge> { outline(@piece.cells, @pose(), @piece.holder.base_radius) }
@@ -82,22 +89,62 @@ pub fn Bench.step(edit self, hands: Hands, seconds: F32) {
   spec ready = prepared(old self, hands, seconds).0.piece
   claim only_heated_or_colored(old @piece.cells, ready.mended(old @piece))
   claim @piece.comes_from(ready)
-  claim identical(
-    cold_cells(@piece.mended(ready), @piece.holder),
-    cold_cells(ready.cells, ready.holder),
-  )
+
+  // Or else the punty takes the piece, which moves no glass at any heat. It never gives one back.
+  spec is_taken = old (@transfer is none and @punty_line(hands) is not none)
+  claim if is_taken {
+    @piece.is_turned_from(ready)
+  } else {
+    @piece.holder == old @piece.holder
+      and identical(
+        cold_cells(@piece.mended(ready), @piece.holder),
+        cold_cells(ready.cells, ready.holder),
+      )
+  }
+
+  // While it's being turned, nothing changes but its heat.
+  claim if old @transfer is not none { heat.only_heated(old @piece, @piece) }
 
   // The shears have had their turn by then, so whatever else is lost is a mishap.
-  claim (@mishap is none) == (@piece.offcuts.size == ready.offcuts.size)
+  claim (@mishap is none) == (is_taken or @piece.offcuts.size == ready.offcuts.size)
   claim (@mishap is some(:burst))
-    == (ready.is_sealed() and hands.is_blowing and not @piece.is_sealed())
+    == (ready.is_sealed() and hands.is_blowing and not @piece.is_sealed() and not is_taken)
 
+  punty_line = @punty_line(hands)
   presses = @prepare(hands, seconds)
-  risk: Mishap = if @piece.is_sealed() and hands.is_blowing { :burst } else { :tear }
-  offcuts_before = @piece.offcuts.size
-  flow.step(edit @piece, @load(presses), seconds)
-  @mishap = if @piece.offcuts.size > offcuts_before { risk } else { none }
+  @mishap = none
+  if @transfer is not none {
+    @wait(seconds)
+  } else if punty_line is some(stub) {
+    @turn_onto_punty(stub)
+  } else {
+    risk: Mishap = if @piece.is_sealed() and hands.is_blowing { :burst } else { :tear }
+    offcuts_before = @piece.offcuts.size
+    flow.step(edit @piece, @load(presses), seconds)
+    if @piece.offcuts.size > offcuts_before { @mishap = risk }
+  }
+
   @lift = next_lift(@lift, @edges(), seconds)
+}
+
+// Where the piece breaks from the pipe, if these hands have just pressed the punty on it.
+fn Bench.punty_line(self, hands: Hands) -> Size? {
+  if hands.tool != :punty or not hands.is_pressing or @hands.is_pressing { return none }
+  tools.breaking_line(@piece, try tools.grip(@edges(), try hands.aim))
+}
+
+fn Bench.turn_onto_punty(edit self, stub: Size) {
+  tip = @edges()[@piece.cells.size]
+  @transfer = Transfer(@pose(), Edge { ..tip, center: tip.center + vec2(0, @lift) })
+  @piece.transfer(stub)
+
+  // Seen from the other end, the piece has its droop on the other side.
+  @turn += pi
+}
+
+// Lets time pass for a transfer, without moving the glass.
+pub fn Bench.wait(edit self, seconds: F32) {
+  if @transfer is some(transfer) { @transfer = transfer.after(seconds) }
 }
 
 // The pipe is raised as soon as the glass would touch the floor, and is let down gently.
@@ -130,6 +177,7 @@ pub fn Bench.withdraw(edit self, seconds: F32) {
   claim identical(@piece, old @piece)
 
   @follow(Hands { tool: @hands.tool }, seconds)
+  @wait(seconds)
   @withdrawn = saturate(@withdrawn + seconds)
 }
 
@@ -137,7 +185,7 @@ pub fn Bench.withdraw(edit self, seconds: F32) {
 fn Bench.use_tool(edit self, hands: Hands, seconds: F32) -> List<Press> {
   claim only_heated_or_colored(old @piece.cells, @piece.mended(old @piece))
 
-  if not hands.is_pressing { return [] }
+  if not hands.is_pressing or @transfer is not none { return [] }
   aim = hands.aim else return []
   edges = @edges()
   edge = tools.grip(edges, aim) else return []
@@ -150,6 +198,9 @@ fn Bench.use_tool(edit self, hands: Hands, seconds: F32) -> List<Press> {
       is_new_press = not @hands.is_pressing
       if is_new_press and tools.cutting_line(@piece, edge) is some(keep) { @piece.cut(keep) }
     }
+
+    // The punty waits for the second half of the step, and takes the place of the flow.
+    :punty => {}
   }
 
   []

@@ -130,7 +130,7 @@ test "a plate that's spun in the furnace stays clear of the floor" {
 }
 
 // A millimeter is left for rounding.
-fn is_above_floor(bench: Bench) -> Bool {
+pub fn is_above_floor(bench: Bench) -> Bool {
   bench.edges().all(edge => max(edge.place(1, 1).y, edge.place(-1, 1).y) < stage.floor_y + 0.1)
 }
 
@@ -154,9 +154,11 @@ const kit: List<Tool> = [
   :torch, :torch, :torch, :jacks, :jacks, :paddle, :paddle, :color(:ruby), :shears,
 ]
 
-pub fn random_hands(edit rng: random.Rng) -> Hands {
+pub const whole_kit: List<Tool> = kit + [:punty]
+
+pub fn random_hands(edit rng: random.Rng, from: [Tool] = kit) -> Hands {
   Hands {
-    tool: kit[rng.below(kit.size)],
+    tool: from[rng.below(from.size)],
     aim: vec2(F32(rng.below(24) - 13), F32(rng.below(20) - 8)),
     spin: F32(rng.below(6)) / 5,
     tilt: F32(rng.below(3)) / 2,

@@ -67,6 +67,9 @@ pub fn Edge.place(self, side: F32, depth: F32 = 0) -> Vec2 {
   @center + @axis * offset.x + @axis.perpendicular() * (side * max(@radius + offset.y, @radius / 5))
 }
 
+// The angle at which the axis points here.
+pub fn Edge.angle(self) -> F32 { @axis.y.atan2(@axis.x) }
+
 // The way from the nearer side of this edge to a point, with x along the axis and y away from it.
 pub fn Edge.way_to(self, point: Vec2) -> Vec2 {
   offset = point - @center

@@ -10,13 +10,13 @@ const gravity: F32 = 110
 
 pub type Scrap { pub readonly edges: List<Edge>, pub readonly placement: Placement, velocity: Vec2 }
 
-// `lip` is the edge of the piece that it came away from.
-pub fn Scrap.new(offcut: Offcut, lip: Edge, turn: F32) -> Scrap {
-  angle = lip.axis.y.atan2(lip.axis.x)
+// It sets off along its own axis, from where it was in the piece.
+pub fn Scrap.new(offcut: Offcut, from: Pose, speed: F32) -> Scrap {
+  Pose { at, angle, turn } = from
   Scrap {
     edges: outline(offcut.cells, Pose { at: Vec2.zero(), turn }, offcut.near_radius),
-    placement: Placement { at: lip.center, angle },
-    velocity: direction(angle) * 20 + vec2(0, -10),
+    placement: Placement { at, angle },
+    velocity: direction(angle) * speed + vec2(0, -10),
   }
 }
 

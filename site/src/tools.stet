@@ -7,7 +7,7 @@ import ./glass/stretch { Press }
 import ./glass/wall { Ring }
 import ./outline { Edge }
 
-pub type Tool = torch | jacks | paddle | shears | color(Color)
+pub type Tool = torch | jacks | paddle | shears | punty | color(Color)
 
 // The shears can't get closer to the pipe than this many cells.
 const shortest_stub = 4
@@ -77,6 +77,13 @@ pub fn paddle(rings: [Ring]) -> List<Press> {
 pub fn cutting_line(piece: Piece, edge: Size) -> Size? {
   if piece.cells.size <= shortest_stub { return none }
   edge.clamp(shortest_stub, piece.cells.size - 1)
+}
+
+// Where the punty would break the piece from the pipe. It needs a closed end to hold.
+pub fn breaking_line(piece: Piece, edge: Size) -> Size? {
+  claim if result is some(stub) { piece.is_sealed() and 1 <= stub < piece.cells.size }
+
+  if piece.is_sealed() { cutting_line(piece, edge) } else { none }
 }
 
 // How far the middle of each cell is from an edge, along the wall.

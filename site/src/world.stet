@@ -6,6 +6,7 @@ import ./figures { Figures }
 import ./gaffer { Gaffer, gather_for, make }
 import ./glass/gather { gather }
 import ./mishaps { News }
+import ./outline { Pose }
 import ./scraps { Scrap }
 import ./shelf { Collection, Maker, Shelf, Vessel, yours_in }
 import ./sparks { Sparks }
@@ -98,15 +99,24 @@ pub fn World.step(edit self, hands: Hands, seconds: F32) {
 
   @time += seconds
   if @is_between_pieces { @change_over(seconds) } else { @work(hands, seconds) }
-  @wait(seconds)
+  @count_time(seconds)
   @drop_new_offcuts()
   for edit scrap in @scraps { scrap.step(seconds) }
   @kindle_sparks(seconds)
   @sparks.step(seconds)
 }
 
-// Lets time pass for the gaffer, the news and the shelf, without moving the glass on the pipe.
+// Lets time pass without moving the glass on the pipe.
 pub fn World.wait(edit self, seconds: F32) {
+  claim @shelf.keeps_yours(old @shelf)
+  claim @has_waited(old self, seconds)
+
+  @bench.wait(seconds)
+  @count_time(seconds)
+}
+
+// Time passes for the gaffer, the news and the shelf.
+fn World.count_time(edit self, seconds: F32) {
   claim @shelf.keeps_yours(old @shelf)
   claim @has_waited(old self, seconds)
 
@@ -209,7 +219,7 @@ fn World.gather_afresh(edit self) {
     @gaffer = Gaffer(@recipe_number)
   }
 
-  @bench = Bench(gather_for(@recipe_number), withdrawn: 1)
+  @bench = @bench.next(gather_for(@recipe_number))
   @is_touched = false
   @scraps.clear()
   @forget_mishaps()
@@ -226,7 +236,14 @@ fn World.change_over(edit self, seconds: F32) {
 fn World.drop_new_offcuts(edit self) {
   for k in @scraps.size..@bench.piece.offcuts.size {
     lip = @bench.edges()[@bench.piece.cells.size]
-    @scraps.push(Scrap(@bench.piece.offcuts[k], lip, @bench.pose().turn))
+    offcut = @bench.piece.offcuts[k]
+    if @bench.transfer is some(transfer) {
+      // What was left on the pipe drops off it as it's drawn back.
+      @scraps.push(Scrap(offcut, transfer.pipe, -10))
+    } else {
+      @scraps.push(Scrap(offcut, Pose { ..@bench.pose(), at: lip.center, angle: lip.angle() }, 20))
+    }
+
     @sparks.throw(25, lip.place(1), 35)
     @sparks.throw(25, lip.place(-1), 35)
   }

@@ -4,6 +4,7 @@ import ./bench { random_hands }
 import ./glass/cell { glass_in }
 import ./outline { place_on }
 import ./tools { Tool }
+import ./transfer { pressing }
 
 fn visited() -> World {
   var world = World()
@@ -106,7 +107,7 @@ fn is_saved_on_leaving(take world: World) -> Bool {
 
 test "anywhere in the room, a press is work if it tells on the glass, and not if it doesn't" {
   set_time_limit(120s)
-  tool = each(Tool.torch, Tool.jacks, Tool.paddle, Tool.shears, Tool.color(:ruby))
+  tool = each(Tool.torch, Tool.jacks, Tool.paddle, Tool.shears, Tool.punty, Tool.color(:ruby))
 
   // Color leaves no mark on set glass that it reaches, so the jacks show where it does reach.
   feeler = if tool is :color(_) { Tool.jacks } else { tool }
@@ -272,4 +273,55 @@ test "a bubble that's opened by the shears is no mishap, even while Blow is held
     )
     expect world.caption() == "It's open, so your breath goes straight through. Spin it instead."
   }
+}
+
+// ## The punty
+
+fn with_footed_bubble() -> World {
+  var world = visited()
+  run(edit world, Hands { is_blowing: true }, 2)
+  run(edit world, pressing(:paddle, 12), 3)
+  world.step(Hands {}, 1.0 / 30.0)
+  world
+}
+
+fn in_mid_transfer() -> World {
+  var world = with_footed_bubble()
+  run(edit world, pressing(:punty, 2), 1)
+  expect world.bench.transfer is not none
+  world
+}
+
+test "what the punty leaves on the pipe drops off it, to the floor" {
+  var world = with_footed_bubble()
+  world.step(pressing(:punty, 2), 1.0 / 60.0)
+  expect world.scraps.size == 1 and (world.scraps[0].placement.at - vec2(-13, 2)).length() < 0.5
+  run(edit world, Hands {}, 3)
+  expect world.scraps[0].lowest().is_near(stage.floor_y, 0.2)
+}
+
+test "in the middle of a transfer, Gather gives a sealed gather, even with the punty still held" {
+  var world = in_mid_transfer()
+  world.start_over()
+  for _ in 0..90 {
+    aim = place_on(world.bench.edges(), 0.1)
+    world.step(Hands { tool: :punty, aim, is_pressing: true }, 1.0 / 30.0)
+    expect world.bench.piece.is_sealed() and world.bench.piece.holder == :pipe
+    expect world.bench.transfer is none and world.scraps.is_empty()
+  }
+}
+
+test "in the middle of a transfer, Shelve and the gaffer both shelve the turned piece" {
+  var world = in_mid_transfer()
+  turned = copy world.bench.piece.cells
+  if each(false, true) { world.finish() } else { world.hand_to_gaffer() }
+  run(edit world, Hands {}, 5)
+  expect world.shelf.collection().pieces.map(piece => piece.cells) == [turned]
+  expect world.bench.piece.is_sealed() and world.bench.transfer is none
+}
+
+test "a slow screen doesn't draw a transfer out" {
+  var world = in_mid_transfer()
+  world.wait(1)
+  expect world.bench.transfer is none
 }

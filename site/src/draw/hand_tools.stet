@@ -12,6 +12,7 @@ import ./rods { Rod, brass, steel, wood }
 const sides: [F32; 2] = [1, -1]
 
 pub fn draw(edit pass: g.RenderPass, bench: Bench, edges: [Edge], lighting: Lighting) {
+  if bench.transfer is not none { return }
   aim = bench.hands.aim else return
   grip = tools.grip(edges, aim) else return
   away = (aim - lighting.glass_at + vec2(2, 0.5)).normalize_or_zero()
@@ -20,6 +21,7 @@ pub fn draw(edit pass: g.RenderPass, bench: Bench, edges: [Edge], lighting: Ligh
     :jacks => jacks(edges[grip], bench.effort)
     :paddle => paddle(edges, bench.effort)
     :shears => shears(edges[tools.cutting_line(bench.piece, grip) else return], bench.effort)
+    :punty => punty(edges, tools.breaking_line(bench.piece, grip))
     :color(color) => color_bar(edges[grip], aim, color, bench.effort)
   }
 
@@ -66,13 +68,24 @@ fn paddle(edges: [Edge], effort: F32) -> List<Rod> {
   [Rod(face, face + down * 16, 0.5, wood * 0.7), Rod(face - down * 8, face + down * 8, 0.9, wood)]
 }
 
-// A dashed line shows where the blades will meet.
-fn shears(edge: Edge, effort: F32) -> List<Rod> {
+// This shows where the glass will part.
+fn dashed_line(edge: Edge) -> List<Rod> {
   (top, bottom) = (edge.place(-1, 1), edge.place(1, 1))
-  var parts = List.filled_by(9, k => {
+  List.filled_by(9, k => {
     Rod(top.mix(bottom, F32(k) / 8.5), top.mix(bottom, (F32(k) + 0.5) / 8.5), 0.07, steel * 6)
   })
+}
 
+// The rod waits just off the tip, if it can take the piece, and otherwise farther away.
+fn punty(edges: [Edge], line: Size?) -> List<Rod> {
+  tip = edges[edges.size - 1]
+  end = tip.center + tip.axis * (tip.thickness / 2 + (if line is none { 6 } else { 2 }))
+  rod = Rod(end, end + tip.axis * 14, 1, steel)
+  if line is some(stub) { dashed_line(edges[stub]) + [rod] } else { [rod] }
+}
+
+fn shears(edge: Edge, effort: F32) -> List<Rod> {
+  var parts = dashed_line(edge)
   for side in sides {
     out = edge.axis.perpendicular() * side
     point = edge.place(side, 1) + out * mix(0.8, -2, effort)

@@ -11,9 +11,10 @@ const pipe_degrees: F32 = 450
 pub fn degrees(cell: Cell) -> F32 { F32(cell.heat) / 1000 }
 
 // Nothing has changed but the heat of the cells.
-spec fn only_heated(before: Piece, after: Piece) -> Bool {
+pub spec fn only_heated(before: Piece, after: Piece) -> Bool {
   after.gathered == before.gathered
     and after.air == before.air
+    and after.holder == before.holder
     and identical(after.offcuts, before.offcuts)
     and after.cells.size == before.cells.size
     and every k, cell in before.cells {

@@ -1,5 +1,6 @@
 // The piece on the pipe or the punty, and the rules that it keeps. Other modules can only change a
 // Piece through these methods, so the rules hold whatever the physics or the tools ask for.
+import shading { Vec2 }
 import ./cell { Cell, Micrograms, Millidegrees, Shape, Stain, glass_in, weight }
 import ./cold { cold_cells, cold_glass_stayed }
 import ./wall { Holder, Ring }
@@ -189,7 +190,7 @@ pub fn Piece.cut(edit self, keep: Size) {
 // ## The punty
 
 // This is `earlier`, which was sealed, broken from the pipe and turned end for end. What stayed on
-// the pipe is its one offcut. Every other cell is as it was, between the same two radii.
+// the pipe is its one offcut. Every other cell is as it was, and so is each edge's radius and bend.
 pub spec fn Piece.is_turned_from(self, earlier: Piece) -> Bool {
   stub = earlier.cells.size - @cells.size
   earlier.is_sealed()
@@ -200,9 +201,14 @@ pub spec fn Piece.is_turned_from(self, earlier: Piece) -> Bool {
     and @offcuts[0].near_radius == earlier.holder.base_radius
     and @holder.base_radius == earlier.cells[earlier.cells.size - 1].shape.radius
     and every k, cell in @cells {
-      was = earlier.cells[earlier.cells.size - 1 - k]
-      near_radius = earlier.cells[earlier.cells.size - 2 - k].shape.radius
-      identical(cell, Cell { ..was, shape: Shape { ..was.shape, radius: near_radius } })
+      at = earlier.cells.size - 1 - k
+      identical(cell, Cell { ..earlier.cells[at], shape: cell.shape })
+        and identical(cell.shape.run, earlier.cells[at].shape.run)
+        and identical(cell.shape.radius, earlier.cells[at - 1].shape.radius)
+        and identical(
+          cell.shape.bend,
+          if k == 0 { Vec2.zero() } else { earlier.cells[at + 1].shape.bend },
+        )
     }
 }
 
@@ -213,8 +219,9 @@ pub fn Piece.transfer(edit self, stub: Size) {
 
   var turned = List<Cell>()
   for k in reverse stub..@cells.size {
-    // A cell has the radius of its far edge, which used to be its near one.
-    shape = Shape { ..@cells[k].shape, radius: @cells[k - 1].shape.radius }
+    // A cell has the radius of its far edge and the bend at its near one, and those change places.
+    bend = if k + 1 < @cells.size { @cells[k + 1].shape.bend } else { Vec2.zero() }
+    shape = Shape { radius: @cells[k - 1].shape.radius, run: @cells[k].shape.run, bend }
     turned.push(Cell { ..@cells[k], shape })
   }
 
