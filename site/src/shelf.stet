@@ -5,14 +5,14 @@ import shading { Camera2d, Vec2, mix, modulo, smoothstep, vec2 }
 import ./glass/cell { Cell, Millidegrees }
 import ./glass/heat
 import ./glass/piece { Piece }
-import ./glass/wall
+import ./glass/wall { Holder, Ring }
 import ./outline { Edge, Placement, Pose, bounds, outline }
 import ./stage
 
 pub const showing_seconds: F32 = 4
 
 // A sealed piece stands on its tip, with its mouth where the pipe was. An open one stands the other
-// way up, and a plate is propped up to show its face.
+// way up, as does any from the punty, and a plate is propped up to show its face.
 pub table Form | angle: F32 | lean: F32 {
   flask        | pi / 2     | -0.2
   bottle       | pi / 2     | -0.2
@@ -21,6 +21,7 @@ pub table Form | angle: F32 | lean: F32 {
   plate        | -pi / 2    | 1.3
   gourd        | pi / 2     | -0.2
   lump         | pi / 2     | -0.2
+  cup          | -pi / 2    | 0.3
 }
 
 // A neck that's only drawn out dips by about half as much as a gourd's waist must.
@@ -31,20 +32,46 @@ const smallest_bubble: F32 = 2.0 / 3.0
 
 pub fn Form.of(piece: Piece) -> Form {
   rings = piece.rings()
-  slenderness = wall.reach(rings) / (2 * wall.widest(rings))
-  if piece.is_sealed() {
-    if wall.waist_depth(rings) >= shallowest_waist { return :gourd }
-    if wall.hollow(rings) < smallest_bubble * rings.sum(ring => ring.volume) { return :lump }
-    return if slenderness > 1.3 { :bottle } else { :flask }
+  if piece.is_sealed() { return closed_form(rings, wall.waist_depth(rings)) }
+
+  slenderness = slenderness_of(rings)
+  if piece.holder == :punty {
+    mouth = rings[rings.size - 1].far.y / wall.widest(rings)
+    if mouth < 0.5 {
+      return closed_form(rings, wall.waist_depth(wall.without_lip(rings)))
+    }
+
+    if mouth >= 0.9 and 0.6 <= slenderness <= 1.2 { return :cup }
   }
 
   if slenderness > 0.85 { :vase } else if slenderness > 0.33 { :bowl } else { :plate }
 }
 
+fn closed_form(rings: [Ring], waist_depth: F32) -> Form {
+  if waist_depth >= shallowest_waist { return :gourd }
+  if wall.hollow(rings) < smallest_bubble * rings.sum(ring => ring.volume) { return :lump }
+  if slenderness_of(rings) > 1.3 { :bottle } else { :flask }
+}
+
+fn slenderness_of(rings: [Ring]) -> F32 { wall.reach(rings) / (2 * wall.widest(rings)) }
+
 pub type Maker = visitor | gaffer
 
-// A piece as it came off the pipe. `turn` is how far the pipe had turned, which shows in a droop.
-pub data Keepsake { form: Form, cells: List<Cell>, turn: F32 } where cells.size >= 1
+// A piece as it came off its holder. `turn` is how far that had turned, which shows in a droop.
+pub data Keepsake { form: Form, cells: List<Cell>, turn: F32, holder: Holder = :pipe }
+  where cells.size >= 1
+
+// A piece from the pipe is saved just as it was before there was a punty.
+pub Keepsake is Json { omits_defaults = true }
+
+// Its mouth is at the top, and leans toward the viewer.
+fn Keepsake.upright(self) -> Placement {
+  if @holder == :punty {
+    return Placement { angle: -pi / 2, lean: @form.lean.abs(), wholeness: 1 }
+  }
+
+  Placement { angle: @form.angle, lean: @form.lean, wholeness: 1 }
+}
 
 // The visitor's pieces, from the oldest, as they're kept from one visit to the next.
 pub data Collection { pieces: List<Keepsake> = [] } where pieces.size <= 7
@@ -61,14 +88,24 @@ pub type Vessel {
   age: F32 = 0.0,
 }
 
-// The piece as it comes off a pipe that's in this pose.
+// The piece as it comes off a pipe or a punty that's in this pose.
 pub fn Vessel.new(piece: Piece, pose: Pose, maker: Maker) -> Vessel {
-  keepsake = Keepsake { form: Form.of(piece), cells: piece.cells, turn: pose.turn }
+  keepsake = Keepsake {
+    form: Form.of(piece),
+    cells: piece.cells,
+    turn: pose.turn,
+    holder: piece.holder,
+  }
+
   Vessel.of(keepsake, maker, Placement { at: pose.at, angle: pose.angle })
 }
 
 fn Vessel.of(keepsake: Keepsake, maker: Maker, placement: Placement) -> Vessel {
-  edges = outline(keepsake.cells, Pose { at: Vec2.zero(), turn: keepsake.turn }, wall.collar_radius)
+  edges = outline(
+    keepsake.cells,
+    Pose { at: Vec2.zero(), turn: keepsake.turn },
+    keepsake.holder.base_radius,
+  )
   Vessel { keepsake, maker, edges, placement, turn: keepsake.turn }
 }
 
@@ -85,7 +122,7 @@ pub fn Vessel.limelight(self) -> F32 {
 
 // Stands the piece upright on `foot`, as large as will fit in `room`.
 fn Vessel.standing(self, foot: Vec2, room: Vec2, largest: F32) -> Placement {
-  upright = Placement { angle: @keepsake.form.angle, lean: @keepsake.form.lean, wholeness: 1 }
+  upright = @keepsake.upright()
   box = bounds(@edges, upright)
   size = box.bottom_right - box.top_left
   scale = min(largest, min(room.x / size.x, room.y / size.y))

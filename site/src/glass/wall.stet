@@ -77,3 +77,17 @@ pub fn waist_depth(rings: [Ring]) -> F32 {
 
   depth
 }
+
+// A lip can curl in by a little, without being a bulge.
+const deepest_curl: F32 = 0.5
+
+// The wall as far as its last bulge, which is the last place that it narrows from.
+pub fn without_lip(rings: [Ring]) -> [Ring] {
+  var narrowest = rings[rings.size - 1].far.y
+  for k, ring in reverse rings {
+    if ring.far.y - narrowest > deepest_curl { return rings[..=k] }
+    narrowest = min(narrowest, ring.far.y)
+  }
+
+  rings[..0]
+}
