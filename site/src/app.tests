@@ -1,7 +1,7 @@
 import json
 import shading { Vec2, vec2 }
 import test_tabs { BrowserTab, TestColor, becomes_true, css, open_blank_tab, open_tab, wait }
-import ./shelf { Keepsake, first_shelf }
+import ./shelf { Keepsake, first_shelf, second_shelf }
 import ./stage
 
 with test_tabs
@@ -257,12 +257,13 @@ test "the studio still opens if what was saved is damaged, and leaves that alone
 
 test "a shelf that an earlier version saved is kept as it was, and can be added to" {
   set_time_limit(480s)
+  old_shelf = each(first_shelf, second_shelf)
   tab = open_to_watch()
-  tab.store(:local, "shelf", first_shelf)
+  tab.store(:local, "shelf", old_shelf)
   tab.reload()
   shelve_gathers(tab, 1)
   pieces = saved_pieces(tab)
-  expect pieces.size == 4 and pieces[..3] == json.decode<Collection>(first_shelf).pieces
+  expect pieces.size == 4 and pieces[..3] == json.decode<Collection>(old_shelf).pieces
 }
 
 fn shelve_gathers(tab: BrowserTab, count: Int) {
@@ -515,7 +516,7 @@ test "a right click on any button, or on the glass with any tool, changes nothin
   set_time_limit(480s)
   (tab, untouched) = (open_studio(), open_studio())
   for label in tab.texts(css(".controls button:not(.swatch)")) {
-    if label is "Torch" | "Pinch" | "Flatten" | "Cut" {
+    if label is "Torch" | "Pinch" | "Flatten" | "Cut" | "Punty" {
       tab.click(label)
       untouched.click(label)
     }
@@ -559,7 +560,7 @@ test "whenever a visitor sets the controls, they show it at once and go on showi
 test "whenever a visitor takes the pipe, it isn't with a tool that the gaffer's was hiding" {
   set_time_limit(480s)
   tab = open_studio()
-  for tool in ["Cut", "Pinch", "Flatten", "Ruby"] {
+  for tool in ["Cut", "Pinch", "Flatten", "Punty", "Ruby"] {
     tab.click("Gather")
     tab.click(tool)
     tab.click("Watch the gaffer")
@@ -868,4 +869,76 @@ test "Shelve ends the words about a mishap, even if there's no room for the piec
   tab.click("Shelve")
   tab.click("Not now")
   expect is_open(tab) and caption(tab) != "The glass tore away."
+}
+
+// ## The punty
+
+fn with_footed_bubble() -> BrowserTab {
+  tab = open_studio()
+  blow_for(tab, 2s)
+  use_tool(tab, "Flatten", vec2(-1, 2), 3s)
+  wait(200ms)
+  tab
+}
+
+// This is 2 cm from the pipe's end.
+const neck = vec2(-11, 2)
+
+test "the punty shows its line, and then holds a flask by its base on a solid rod" {
+  set_time_limit(960s)
+  tab = with_footed_bubble()
+  tab.click("Punty")
+  point_at(tab, neck)
+  look(tab)
+
+  // The line joins the outer ends of the break, which slants back from the middle of the wall.
+  across = List.filled_by(10, k => vec2(-11.7, 1.1 + F32(k) / 5))
+  expect across.any(at => color_at(tab, at).b > 130) and color_at(tab, vec2(-16, 2)).r < 70
+
+  // The rod comes from the far side at first.
+  tab.pointer_down()
+  look(tab)
+  expect color_at(tab, vec2(4, 2)).r > 200 and color_at(tab, vec2(20, 1.4)).r > 130
+
+  let_pass(tab, 2600ms)
+  look(tab)
+  tab.pointer_up()
+  expect [-16, -15, -14, -13].all(x => color_at(tab, vec2(F32(x), 2)).r > 110)
+  expect is_molten(color_at(tab, vec2(-13, -2))) and is_molten(color_at(tab, vec2(-13, 6)))
+  [_, _, hollow, gathered, in_piece, in_offcuts] = tab.texts(css("dd")) else panic("six figures")
+  expect hollow == "open" and 50 <= grams(in_offcuts) <= 200
+  expect grams(in_piece) + grams(in_offcuts) == grams(gathered)
+
+  tab.click("Shelve")
+  expect caption(tab) == "The flask cools, and goes on the shelf."
+}
+
+test "a piece that's left in the middle of a transfer is saved, and comes back as it was" {
+  set_time_limit(480s)
+  tab = with_footed_bubble()
+  use_tool(tab, "Punty", neck, 0s)
+  wait(200ms)
+  tab.set_frame_rate(1)
+  wait(100s)
+  pieces = saved_pieces(tab)
+  expect is_gaffer_at_work(tab) and not is_open(tab)
+  expect pieces.map(piece => (piece.form.name, piece.holder.name)) == [("flask", "punty")]
+
+  // Shelving another saves what the page has read back.
+  tab.reload()
+  shelve_gathers(tab, 1)
+  expect saved_pieces(tab).size == 2 and saved_pieces(tab)[..1] == pieces
+}
+
+test "Gather in the middle of a transfer gives a sealed gather, even if F is still held" {
+  set_time_limit(480s)
+  tab = with_footed_bubble()
+  tab.press("5")
+  tab.press("q")
+  tab.key_down("f")
+  wait(800ms)
+  expect is_open(tab)
+  tab.press_in("Gather", "enter")
+  wait(3s)
+  expect tab.texts(css("dd"))[2..] == ["sealed", "2,402 g", "2,402 g", "0 g"]
 }

@@ -41,6 +41,14 @@ pub view Controls(hands: Hands, on.finish, on.start_over, ...div) {
         data-tip-keys="4"
         held={hands.tool}
       />
+      <ToolButton
+        tool={:punty}
+        label="Punty"
+        icon={icons.arrow_right_left}
+        data-tip="Break it from the pipe, and turn it onto a solid rod"
+        data-tip-keys="5"
+        held={hands.tool}
+      />
     </div>
     <Swatches held={hands.tool}/>
     <PipeControls hands={hands}/>

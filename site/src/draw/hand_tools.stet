@@ -7,6 +7,7 @@ import ../colors { Color }
 import ../outline { Edge }
 import ../tools
 import ./light { Lighting }
+import ./pipe
 import ./rods { Rod, brass, steel, wood }
 
 const sides: [F32; 2] = [1, -1]
@@ -80,7 +81,7 @@ fn dashed_line(edge: Edge) -> List<Rod> {
 fn punty(edges: [Edge], line: Size?) -> List<Rod> {
   tip = edges[edges.size - 1]
   end = tip.center + tip.axis * (tip.thickness / 2 + (if line is none { 6 } else { 2 }))
-  rod = Rod(end, end + tip.axis * 14, 1, steel)
+  rod = Rod(end, end + tip.axis * 14, pipe.punty_radius, steel)
   if line is some(stub) { dashed_line(edges[stub]) + [rod] } else { [rod] }
 }
 

@@ -1,4 +1,5 @@
-// The blowpipe, cut open like the glass so that breath can be seen going down it.
+// The blowpipe, cut open like the glass so that breath can be seen going down it. The punty
+// is like it, but solid.
 import shading { Quad, Rgba, Vec2, abs, direction, fract, mix, noise, rgb, sin, smoothstep, vec2 }
 import ../bench { Bench }
 import ../outline { Edge, Pose }
@@ -6,9 +7,19 @@ import ./light { Lighting, glow }
 
 const length: F32 = 160
 const bore: F32 = 0.55
+pub const punty_radius: F32 = 1
 
 // `degrees` is the temperature of the glass on its end.
-pub data Pipe { pose: Pose, breath: F32, degrees: F32 }
+pub data Pipe { pose: Pose, is_solid: Bool, breath: F32, degrees: F32 }
+
+// What the piece is on, and during a transfer the pipe that it has left.
+pub fn pipes_of(bench: Bench, edges: [Edge]) -> List<Pipe> {
+  is_solid = bench.piece.holder == :punty
+  holder = Pipe { pose: bench.pose(), is_solid, breath: bench.breath, degrees: edges[0].degrees }
+  transfer = bench.transfer else return [holder]
+  degrees = edges[edges.size - 1].degrees
+  [Pipe { pose: transfer.pipe_pose(), is_solid: false, breath: 0, degrees }, holder]
+}
 
 pub fn Pipe.quad(self) -> Quad {
   Quad.stroke(@pose.at - direction(@pose.angle) * length, @pose.at, 2.5)
@@ -18,7 +29,8 @@ pub fn Pipe.color_at(self, at: Vec2, lighting: Lighting) -> Rgba {
   axis = direction(@pose.angle)
   (back, across) = ((@pose.at - at).dot(axis), axis.cross(at - @pose.at))
   is_grip = 22 < back < 36
-  radius = if is_grip { 1.6 } else { mix(2.05, 1.2, smoothstep(1, 9, back)) }
+  shaft = if @is_solid { punty_radius } else { mix(2.05, 1.2, smoothstep(1, 9, back)) }
+  radius = if is_grip { 1.6 } else { shaft }
 
   // The brass grip is cut with a spiral, which shows how fast the pipe is turning.
   spiral = smoothstep(-0.6, 0.6, sin(back * 2.2 + across * 1.6 - @pose.turn * 2))
@@ -36,7 +48,7 @@ pub fn Pipe.color_at(self, at: Vec2, lighting: Lighting) -> Rgba {
 
   puffs = smoothstep(0.5, 0, abs(fract(back / 7 + lighting.time * 4) - 0.5))
   air = rgb(0.004, 0.004, 0.006) + rgb(0.25, 0.6, 1) * (@breath * (0.25 + puffs))
-  steel.mix(air, lighting.cover(abs(across) - bore))
+  steel.mix(air, if @is_solid { 0 } else { lighting.cover(abs(across) - bore) })
     .with_alpha(lighting.cover(max(abs(across) - radius, -back)))
 }
 

@@ -11,7 +11,7 @@ import ./cut_face
 import ./film
 import ./hand_tools
 import ./light { Lighting, glow }
-import ./pipe { Breath, Pipe }
+import ./pipe { Breath, pipes_of }
 import ./room
 import ./window { draw_settings, draw_spotlight }
 
@@ -45,7 +45,7 @@ pub fn draw(world: World, canvas: HTMLCanvasElement) {
 fn draw_bench(edit pass: g.RenderPass, world: World, lighting: Lighting) {
   (bench, edges) = (world.bench, world.bench.edges())
   pass.draw_quads(
-    gpu.Buffer.of([Pipe { pose: bench.pose(), breath: bench.breath, degrees: edges[0].degrees }]),
+    gpu.Buffer.of(pipes_of(bench, edges)),
     :alpha,
     pipe => pipe.quad(),
     (pixel, pipe) => pipe.color_at(pixel.position_2d(), lighting),
@@ -53,12 +53,15 @@ fn draw_bench(edit pass: g.RenderPass, world: World, lighting: Lighting) {
   if world.is_between_pieces { return }
 
   body.draw(edit pass, edges, bench.pose().turn, Placement {})
-  pass.draw_quads(
-    gpu.Buffer.of([Breath.of(bench, edges)]),
-    :add,
-    breath => breath.quad(),
-    (pixel, breath) => breath.color_at(pixel.uv, lighting.time),
-  )
+  if bench.piece.holder == :pipe {
+    pass.draw_quads(
+      gpu.Buffer.of([Breath.of(bench, edges)]),
+      :add,
+      breath => breath.quad(),
+      (pixel, breath) => breath.color_at(pixel.uv, lighting.time),
+    )
+  }
+
   cut_face.draw(edit pass, edges, Placement {})
   hand_tools.draw(edit pass, bench, edges, lighting)
 }
