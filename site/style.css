@@ -93,7 +93,7 @@ main { --cm: min(100dvh / 64, 100vw / 54); }
 .no-gpu { position: fixed; inset: 45% 1rem auto; text-align: center; }
 
 /* On a phone, the controls shrink to keep clear of the glass. */
-@media (max-width: 930px), (max-height: 600px) {
+@media (max-width: 1050px), (max-height: 600px) {
   .placard { left: 0.75rem; }
   .placard h1 { margin: 0; font-size: 1.1rem; }
   .readout, .key-hint { font-size: 0.7rem; line-height: 1.3; }
@@ -107,6 +107,13 @@ main { --cm: min(100dvh / 64, 100vw / 54); }
   .controls .swatch { width: 1.5rem; }
   .swatch span { height: 1.8rem; }
   .sliders input { width: 4.5rem; height: 1.25rem; }
+}
+
+/* The tools and the colors share one row, so that the controls stay clear of the placard. */
+@media (max-width: 450px) {
+  .dock { inset-inline: 0.25rem; }
+  .controls [aria-label="Tools"] button { width: 9vw; }
+  .controls .swatch { width: 5.5vw; }
 }
 
 /* A tall window has room for the placard on the floor. */

@@ -30,4 +30,5 @@ table advice_on(tool: Tool, is_sealed: Bool) -> Str {
   :paddle   | _     => "Press and hold on the glass to flatten its end."
   :shears   | _     => "Press on the glass to cut it there."
   :punty    | _     => "Press on the neck to break it there, and turn the piece onto the punty."
+  :opener   | _     => "Press and hold on the soft glass to widen it from there to the lip."
 }

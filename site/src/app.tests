@@ -404,9 +404,13 @@ test "the controls fit a phone" {
   set_time_limit(480s)
   tab = open_studio()
   tab.resize(390, 800)
-  for label in ["Torch", "Lace", "Blow", "Gather", "Watch the gaffer"] {
+  labels = tab.texts(css(".dock button:not(.swatch)")) + ["Ruby", "Lace", "Spin", "Tilt"]
+  expect ["Torch", "Punty", "Open", "Blow", "Gather", "Watch the gaffer"].all(it => labels.has(it))
+  placard = tab.bounding_box(css(".placard"))
+  for label in labels {
     box = tab.bounding_box(label)
     expect box.x >= 0 and box.x + box.width <= 390 and box.y > 600
+    expect box.y >= placard.y + placard.height and box.y + box.height <= 800
   }
 }
 
@@ -516,7 +520,7 @@ test "a right click on any button, or on the glass with any tool, changes nothin
   set_time_limit(480s)
   (tab, untouched) = (open_studio(), open_studio())
   for label in tab.texts(css(".controls button:not(.swatch)")) {
-    if label is "Torch" | "Pinch" | "Flatten" | "Cut" | "Punty" {
+    if label is "Torch" | "Pinch" | "Flatten" | "Cut" | "Punty" | "Open" {
       tab.click(label)
       untouched.click(label)
     }
@@ -560,7 +564,7 @@ test "whenever a visitor sets the controls, they show it at once and go on showi
 test "whenever a visitor takes the pipe, it isn't with a tool that the gaffer's was hiding" {
   set_time_limit(480s)
   tab = open_studio()
-  for tool in ["Cut", "Pinch", "Flatten", "Punty", "Ruby"] {
+  for tool in ["Cut", "Pinch", "Flatten", "Punty", "Open", "Ruby"] {
     tab.click("Gather")
     tab.click(tool)
     tab.click("Watch the gaffer")
@@ -602,15 +606,25 @@ test "the keyboard alone can use every tool on the page" {
   set_time_limit(480s)
   (tab, untouched) = (open_to_watch(), open_to_watch())
   tools = tab.texts(css("[aria-label=Tools] button"))
-  expect tools.size >= 4
+  expect tools.size >= 6
   for tool in tools {
     tab.press_in("Gather", "enter")
     untouched.press_in("Gather", "enter")
     wait(1s)
+
+    // Open has nothing to do until there's a mouth that's narrower than the piece.
+    if tool == "Open" {
+      for key in List.filled(16, "e") + List.filled(6, "b") + ["4", "f"] {
+        for either in [tab, untouched] { either.press(key) }
+        if key != "e" { wait(500ms) }
+      }
+    }
+
     expect tab.texts(css("dd")) == untouched.texts(css("dd"))
 
     // A change of shape only shows in the figures once the glass is blown.
     use_by_keys(tab, tool, "q", 2)
+    for _ in 0..2 { untouched.press("q") }
     for either in [tab, untouched] { either.key_down("b") }
     wait(3s)
     for either in [tab, untouched] { either.key_up("b") }
@@ -941,4 +955,63 @@ test "Gather in the middle of a transfer gives a sealed gather, even if F is sti
   tab.press_in("Gather", "enter")
   wait(3s)
   expect tab.texts(css("dd"))[2..] == ["sealed", "2,402 g", "2,402 g", "0 g"]
+}
+
+test "the keyboard alone can make a cup" {
+  set_time_limit(480s)
+  tab = open_to_watch()
+  tab.key_down("b")
+  wait(2s)
+  tab.key_up("b")
+  hold_by_keys(tab, "3", 3s)
+  for _ in 0..38 { tab.press("q") }
+  hold_by_keys(tab, "5", 2s)
+  offcuts = grams(tab.texts(css(".weight"))[2])
+
+  tab.press("r")
+  wait(4s)
+  for _ in 0..35 { tab.press("e") }
+  hold_by_keys(tab, "6", 6s)
+  expect 50 <= offcuts <= 200 and grams(tab.texts(css(".weight"))[2]) == offcuts
+  tab.press_in("Shelve", "enter")
+  expect caption(tab) == "The cup cools, and goes on the shelf."
+}
+
+fn hold_by_keys(tab: BrowserTab, tool_key: Str, time: Duration) {
+  tab.press(tool_key)
+  tab.key_down("f")
+  wait(time)
+  tab.key_up("f")
+  wait(200ms)
+}
+
+test "a finger alone can make a cup on a phone" {
+  set_time_limit(480s)
+  tab = open_blank_tab()
+  tab.add_gpu()
+  tab.add_touch_screen()
+  tab.resize(390, 800)
+  tab.visit("/")
+  tab.set_frame_rate(10)
+  tab.set_gpu_drawing(false)
+  hold_blow(tab, :finger)
+  wait(2s)
+  let_go_of_blow(tab, :finger)
+  for (button, x, time) in [
+    ("Flatten", -1.0, 3s),
+    ("Punty", -11.0, 0s),
+    ("Reheat", 20.0, 2s),
+    ("Open", -4.0, 6s),
+  ] {
+    tab.tap(button)
+
+    // This window shows 54 cm of the studio across its width.
+    tab.finger_down(css("canvas"), 195.0 + x * 390.0 / 54.0, 414.0)
+    wait(time)
+    tab.finger_up()
+    wait(2s)
+  }
+
+  tab.tap("Shelve")
+  expect caption(tab) == "The cup cools, and goes on the shelf."
 }

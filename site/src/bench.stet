@@ -194,6 +194,7 @@ fn Bench.use_tool(edit self, hands: Hands, seconds: F32) -> List<Press> {
     :color(color) => tools.add_color(edit @piece, color, edge, seconds)
     :jacks => return tools.jacks(@piece.rings(), edge)
     :paddle => return tools.paddle(@piece.rings())
+    :opener => if not @piece.is_sealed() { return tools.opener(@piece.rings(), edge, @spin) }
     :shears => {
       is_new_press = not @hands.is_pressing
       if is_new_press and tools.cutting_line(@piece, edge) is some(keep) { @piece.cut(keep) }

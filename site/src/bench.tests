@@ -154,7 +154,7 @@ const kit: List<Tool> = [
   :torch, :torch, :torch, :jacks, :jacks, :paddle, :paddle, :color(:ruby), :shears,
 ]
 
-pub const whole_kit: List<Tool> = kit + [:punty]
+pub const whole_kit: List<Tool> = kit + [:punty, :opener, :opener, :opener]
 
 pub fn random_hands(edit rng: random.Rng, from: [Tool] = kit) -> Hands {
   Hands {
@@ -169,9 +169,11 @@ pub fn random_hands(edit rng: random.Rng, from: [Tool] = kit) -> Hands {
 }
 
 test "whatever a visitor does, the glass is all there and has a sensible shape" {
+  set_time_limit(240s)
+  in_reach = each(kit, whole_kit)
   var rng = random.new(each(0..40)), bench = Bench(gather())
   for _ in 0..10 {
-    hands = random_hands(edit rng)
+    hands = random_hands(edit rng, from: in_reach)
     for _ in 0..rng.below(500) { bench.step(hands, 1.0 / 60.0) }
 
     (piece, rings) = (bench.piece, bench.piece.rings())
@@ -280,13 +282,16 @@ test "the jacks and the paddle move the soft part of a piece, and leave the set 
 }
 
 test "whatever a visitor does to a partly set piece, no step moves its set glass" {
+  is_on_punty = each(false, true)
   var rng = random.new(each(0..20))
   bands =
     List.filled_by(8, k => if k % 2 == 0 { 699 - rng.below(400) } else { 700 + rng.below(500) })
   shift = rng.below(10)
-  var bench = Bench(globe(k => bands[(k + shift) / 5], _ => 0.7))
+  var piece = globe(k => bands[(k + shift) / 5], _ => 0.7)
+  if is_on_punty { piece.transfer(4) }
+  var bench = Bench(piece)
   for _ in 0..8 {
-    hands = random_hands(edit rng)
+    hands = random_hands(edit rng, from: if is_on_punty { whole_kit } else { kit })
     for _ in 0..rng.below(120) {
       before = copy bench.piece
       bench.step(hands, 1.0 / 60.0)

@@ -49,6 +49,14 @@ pub view Controls(hands: Hands, on.finish, on.start_over, ...div) {
         data-tip-keys="5"
         held={hands.tool}
       />
+      <ToolButton
+        tool={:opener}
+        label="Open"
+        icon={icons.unfold_vertical}
+        data-tip="Widen the mouth with the jacks"
+        data-tip-keys="6"
+        held={hands.tool}
+      />
     </div>
     <Swatches held={hands.tool}/>
     <PipeControls hands={hands}/>

@@ -10,6 +10,7 @@ pub const commands: List<Command<Order>> = [
   Command { id: Order.pick_up(:paddle), label: "Flatten", keys: "3" },
   Command { id: Order.pick_up(:shears), label: "Cut", keys: "4" },
   Command { id: Order.pick_up(:punty), label: "Punty", keys: "5" },
+  Command { id: Order.pick_up(:opener), label: "Open", keys: "6" },
   Command { id: Order.move_tool(-2), label: "Move the tool toward the pipe", keys: "q" },
   Command { id: Order.move_tool(2), label: "Move the tool toward the tip", keys: "e" },
   Command { id: Order.use_tool, label: "Use the tool", keys: "f" },

@@ -1,5 +1,5 @@
 // The hand tools, and what each does to the glass that it's aimed at.
-import shading { Vec2, exp, saturate, smoothstep }
+import shading { Vec2, clamp, exp, saturate, smoothstep }
 import ./colors { Color }
 import ./glass/heat
 import ./glass/piece { Piece }
@@ -7,7 +7,7 @@ import ./glass/stretch { Press }
 import ./glass/wall { Ring }
 import ./outline { Edge }
 
-pub type Tool = torch | jacks | paddle | shears | punty | color(Color)
+pub type Tool = torch | jacks | paddle | shears | punty | opener | color(Color)
 
 // The shears can't get closer to the pipe than this many cells.
 const shortest_stub = 4
@@ -51,6 +51,29 @@ pub fn jacks(rings: [Ring], edge: Size) -> List<Press> {
     length = rings[k].length
     presses.push(Press.on_radius(k, -2 * eagerness, 150 * length * bell(distance / 0.9)))
     presses.push(Press.on_run(k, 0.25 * length * eagerness, 900 / length * bell(distance / 2)))
+  }
+
+  presses
+}
+
+// Spread inside a piece, the jacks push the wall outward from this edge to the lip, and slow to a
+// stop just short of its greatest width. They slide over a flat base, which would only be torn.
+pub fn opener(rings: [Ring], edge: Size, spin: F32) -> List<Press> {
+  widest = wall.widest(rings)
+
+  // Even at the very lip, they need a cell of the wall to bear on.
+  first_edge = min(edge, rings.size - 1)
+  var presses = List<Press>()
+  for k, ring in rings {
+    gap = widest - ring.far.y
+    push = if k + 1 >= first_edge { smoothstep(-0.95, -0.7, ring.outward().x) } else { 0 }
+
+    // The widest part would be dragged out along with the rest, so it's steadied, unless it's spun.
+    steadying = smoothstep(0.6, 0.2, gap) * smoothstep(0.4, 0.2, spin)
+    firmness = 150 * push * smoothstep(0.1, 0.6, gap) + 3000 * steadying
+    presses.push(
+      Press.on_radius(k, push * clamp(0.7 * (gap - 0.2), 0, 1.5), firmness * ring.length)
+    )
   }
 
   presses

@@ -76,7 +76,10 @@ test "set glass is turned end for end with each part as it was, so a band ends u
   expect rings[band].far.x < 4
 
   turned = without_heat(bench.piece)
-  for hands in [pressing(:jacks, 6), Hands { spin: 1 }] { hold(edit bench, hands, 5) }
+  for hands in [pressing(:opener, 6), pressing(:jacks, 6), Hands { spin: 1 }] {
+    hold(edit bench, hands, 5)
+  }
+
   expect without_heat(bench.piece) == turned
 }
 
@@ -102,7 +105,7 @@ test "a transfer is over in two seconds, and no tool, breath or spin moves the g
   var left_alone = copy bench
   turned = without_heat(bench.piece)
   while bench.transfer is not none {
-    hands = Hands { ..random_hands(edit rng), is_reheating: false }
+    hands = Hands { ..random_hands(edit rng, from: whole_kit), is_reheating: false }
     bench.step(Hands { ..hands, aim: place_on(bench.edges(), 0.7) }, 1.0 / 60.0)
     left_alone.step(Hands {}, 1.0 / 60.0)
     expect bench.piece == left_alone.piece and without_heat(bench.piece) == turned

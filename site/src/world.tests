@@ -107,10 +107,19 @@ fn is_saved_on_leaving(take world: World) -> Bool {
 
 test "anywhere in the room, a press is work if it tells on the glass, and not if it doesn't" {
   set_time_limit(120s)
-  tool = each(Tool.torch, Tool.jacks, Tool.paddle, Tool.shears, Tool.punty, Tool.color(:ruby))
+  tool = each(
+    Tool.torch,
+    Tool.jacks,
+    Tool.paddle,
+    Tool.shears,
+    Tool.punty,
+    Tool.opener,
+    Tool.color(:ruby),
+  )
 
-  // Color leaves no mark on set glass that it reaches, so the jacks show where it does reach.
-  feeler = if tool is :color(_) { Tool.jacks } else { tool }
+  // Color leaves no mark on set glass that it reaches, nor Open on a sealed piece, so the jacks
+  // show where they do reach.
+  feeler = if tool is :color(_) | :opener { Tool.jacks } else { tool }
 
   // This is a fresh gather, or else the bubble for the gaffer's plate.
   var world = World()

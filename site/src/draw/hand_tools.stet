@@ -23,6 +23,7 @@ pub fn draw(edit pass: g.RenderPass, bench: Bench, edges: [Edge], lighting: Ligh
     :paddle => paddle(edges, bench.effort)
     :shears => shears(edges[tools.cutting_line(bench.piece, grip) else return], bench.effort)
     :punty => punty(edges, tools.breaking_line(bench.piece, grip))
+    :opener => opener(edges[grip..], bench.piece.is_sealed(), bench.effort)
     :color(color) => color_bar(edges[grip], aim, color, bench.effort)
   }
 
@@ -59,6 +60,25 @@ fn jacks(edge: Edge, effort: F32) -> List<Rod> {
       Rod(heel, heel + out * 3.5 - edge.axis * 2, 0.7, wood),
     ]
   })
+}
+
+// The blades reach in through the mouth, as far as the first of these edges, and spread until they
+// meet the wall. A sealed piece keeps them out.
+fn opener(edges: [Edge], is_sealed: Bool, effort: F32) -> List<Rod> {
+  lip = edges[edges.size - 1]
+  bore = edges.map(edge => edge.radius - edge.thickness / 2).min() else 0
+  inside = if is_sealed { lip.center + lip.axis * (lip.thickness / 2 + 1) } else { edges[0].center }
+  outside = (if is_sealed { inside } else { lip.center }) + lip.axis * 3
+  hinge = outside + lip.axis * 7
+  blades = sides.flat_map(side => {
+    spread = lip.axis.perpendicular() * (side * mix(0.4, max(bore - 0.3, 0.4), effort))
+    [
+      Rod(outside + spread, inside + spread, 0.4, steel, taper: 0.4),
+      Rod(hinge, outside + spread, 0.5, steel, taper: 0.8),
+    ]
+  })
+
+  blades + [Rod(hinge, hinge + lip.axis * 4, 0.7, wood)]
 }
 
 fn paddle(edges: [Edge], effort: F32) -> List<Rod> {
