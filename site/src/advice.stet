@@ -3,22 +3,29 @@ import ./bench { Hands }
 import ./glass/piece { Piece }
 import ./glass/wall
 import ./shelf { Form }
-import ./tools { Tool }
+import ./tools { Refusal, Tool }
 
-pub fn advice(piece: Piece, hands: Hands) -> Text {
+// `refused` is why a recent press did nothing. It's only told for as long as it's still so.
+pub fn advice(piece: Piece, hands: Hands, refused: Refusal? = none) -> Text {
   rings = piece.rings()
   if not piece.cells.any(cell => cell.is_soft()) {
     "Below 700 °C nothing flows. Reheat it, or shelve your {Form.of(piece).name}."
+  } else if hands.is_blowing and piece.holder == :punty {
+    "A punty is solid, so you can't blow through it."
   } else if hands.is_blowing and not piece.is_sealed() {
     "It's open, so your breath goes straight through. Spin it instead."
+  } else if refused is some(refusal) and hands.tool.refusal(piece) == refusal {
+    refusal.words
   } else if piece.is_sealed() and (wall.thinnest(rings) < 0.15 or wall.widest(rings) > 15) {
     "Careful! Much more breath and it will burst."
   } else if hands.spin < 0.1 and hands.tilt < 0.8 {
     "Soft glass sags when the pipe stops turning."
   } else if rings.all(ring => ring.fluidity < 0.12) {
     "It's getting stiff. Reheat it all, or torch just the part that you want to move."
+  } else if hands.tool == :punty and piece.holder == :punty {
+    "Now work the mouth. Reheat it, and then use Open or spin it."
   } else {
-    advice_on(hands.tool, piece.is_sealed())
+    hands.tool.refusal(piece)?.words else advice_on(hands.tool, piece.is_sealed())
   }
 }
 

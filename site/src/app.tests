@@ -1015,3 +1015,18 @@ test "a finger alone can make a cup on a phone" {
   tab.tap("Shelve")
   expect caption(tab) == "The cup cools, and goes on the shelf."
 }
+
+test "the page says why breath and a second press do nothing on the punty" {
+  set_time_limit(480s)
+  tab = with_footed_bubble()
+  use_tool(tab, "Punty", neck, 2s)
+  hold_blow(tab, :key)
+  wait(2s)
+  expect caption(tab) == "A punty is solid, so you can't blow through it."
+  let_go_of_blow(tab, :key)
+
+  weights = tab.texts(css(".weight"))
+  use_tool(tab, "Punty", vec2(-6, 2), 0s)
+  wait(2s)
+  expect caption(tab) == "It's already on the punty." and tab.texts(css(".weight")) == weights
+}

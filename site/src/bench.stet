@@ -78,7 +78,10 @@ pub fn Bench.edges(self) -> List<Edge> { outline(@piece.cells, @pose(), @piece.h
 // Anything is work but rolling the pipe, holding a tool, or pressing it out of reach of the glass.
 pub fn Bench.is_worked_by(self, hands: Hands) -> Bool {
   resting = Hands { tool: hands.tool, aim: hands.aim, is_pressing: hands.is_pressing }
-  if hands != resting { return true }
+  hands != resting or @is_pressed_by(hands)
+}
+
+pub fn Bench.is_pressed_by(self, hands: Hands) -> Bool {
   hands.is_pressing and hands.aim is some(aim) and hands.tool.reaches(@edges(), aim)
 }
 

@@ -1,11 +1,18 @@
-// The ways to lose glass other than by the shears, and what the visitor is told about them.
+// The ways to lose glass other than by a tool, and what the visitor is told about them.
+import ./tools { Refusal }
 
 const telling_seconds: F32 = 4
 
 pub type Mishap = burst | tear
 
-// For how many more seconds each kind of mishap is news.
-pub type News { of_burst: F32 = 0.0, of_tear: F32 = 0.0 }
+// For how many more seconds each kind of mishap is news, and so is the latest press that was
+// refused.
+pub type News {
+  of_burst: F32 = 0.0,
+  of_tear: F32 = 0.0,
+  of_refusal: F32 = 0.0,
+  pub readonly refusal: Refusal? = none,
+}
 
 pub fn News.new() -> News { News {} }
 
@@ -16,8 +23,15 @@ pub fn News.add(edit self, mishap: Mishap) {
   }
 }
 
+// A tap is over long before the words could be read.
+pub fn News.add_refusal(edit self, refusal: Refusal) {
+  (@refusal, @of_refusal) = (refusal, telling_seconds)
+}
+
 pub fn News.age(edit self, seconds: F32) {
   (@of_burst, @of_tear) = (max(@of_burst - seconds, 0), max(@of_tear - seconds, 0))
+  @of_refusal = max(@of_refusal - seconds, 0)
+  if @of_refusal == 0 { @refusal = none }
 }
 
 // A burst comes first, since its ragged lip can shed more glass in the very next step.

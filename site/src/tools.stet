@@ -9,6 +9,22 @@ import ./outline { Edge }
 
 pub type Tool = torch | jacks | paddle | shears | punty | opener | color(Color)
 
+// Why a tool can't be used on a piece, and what the visitor is told.
+pub table Refusal | words: Str {
+  no_closed_end   | "The punty needs a closed end to hold."
+  already_turned  | "It's already on the punty."
+  no_mouth        | "It's sealed, so cut it or use the punty first."
+}
+
+pub fn Tool.refusal(self, piece: Piece) -> Refusal? {
+  match self {
+    :punty if piece.holder == :punty => :already_turned
+    :punty if not piece.is_sealed() => :no_closed_end
+    :opener if piece.is_sealed() => :no_mouth
+    else => none
+  }
+}
+
 // The shears can't get closer to the pipe than this many cells.
 const shortest_stub = 4
 

@@ -86,7 +86,7 @@ pub fn World.caption(self) -> Text {
   }
 
   if @gaffer is some(gaffer) { return gaffer.words() }
-  @news.words() else advice(@bench.piece, @bench.hands)
+  @news.words() else advice(@bench.piece, @bench.hands, refused: @news.refusal)
 }
 
 pub fn World.forget_mishaps(edit self) { @news = News() }
@@ -140,9 +140,18 @@ fn World.work(edit self, hands: Hands, seconds: F32) {
   }
 
   if @bench.is_worked_by(hands) { @is_touched = true }
+  @note_refusal(hands)
   @bench.step(hands, seconds)
   if @bench.mishap is some(mishap) { @news.add(mishap) }
   if hands.is_pressing or hands.is_blowing { @idle_seconds = 0 }
+}
+
+fn World.note_refusal(edit self, hands: Hands) {
+  refusal = hands.tool.refusal(@bench.piece) else return
+
+  // The very press that turned the piece may still be held, and that one wasn't refused.
+  if refusal == :already_turned and @bench.hands.is_pressing and @news.refusal != refusal { return }
+  if @bench.is_pressed_by(hands) { @news.add_refusal(refusal) }
 }
 
 // The visitor carries on with whatever is on the pipe.

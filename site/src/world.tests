@@ -334,3 +334,79 @@ test "a slow screen doesn't draw a transfer out" {
   world.wait(1)
   expect world.bench.transfer is none
 }
+
+// ## Advice on the punty and Open
+
+// Gives a tool the briefest tap, and returns the advice a while later.
+fn advice_after_tap(edit world: World, hands: Hands, seconds: Int = 3) -> Text {
+  world.step(hands, 1.0 / 30.0)
+  run(edit world, Hands { ..hands, is_pressing: false }, seconds)
+  world.caption()
+}
+
+test "the press that turns a piece brings no word of a mishap or a refusal, however it's held" {
+  var world = with_footed_bubble()
+  hands = Hands { ..pressing(:punty, 2), is_blowing: each(false, true) }
+  for _ in 0..180 {
+    world.step(hands, 1.0 / 60.0)
+    expect world.caption()
+      == (if hands.is_blowing {
+        "A punty is solid, so you can't blow through it."
+      } else {
+        "Now work the mouth. Reheat it, and then use Open or spin it."
+      })
+  }
+}
+
+test "a press that's refused says why for four seconds, even on a still pipe, if it's in reach" {
+  (first, second, words) = each(
+    (Tool.punty, Tool.punty, "It's already on the punty."),
+    (Tool.shears, Tool.punty, "The punty needs a closed end to hold."),
+    (Tool.torch, Tool.opener, "It's sealed, so cut it or use the punty first."),
+  )
+  sagging = "Soft glass sags when the pipe stops turning."
+  var world = with_footed_bubble()
+  _ = advice_after_tap(edit world, pressing(first, 7), seconds: 2)
+  expect advice_after_tap(edit world, Hands { ..pressing(second, 40), spin: 0 }, seconds: 1)
+    == sagging
+  expect advice_after_tap(edit world, Hands { ..pressing(second, 4), spin: 0 }) == words
+  run(edit world, Hands { tool: second, spin: 0 }, 2)
+  expect world.caption() == sagging
+  run(edit world, pressing(second, 4), 5)
+  expect world.caption() == words
+}
+
+test "a refusal is forgotten once it's no longer so" {
+  var world = with_footed_bubble()
+  expect advice_after_tap(edit world, pressing(:opener, 7), seconds: 1).starts_with("It's sealed")
+  expect advice_after_tap(edit world, pressing(:punty, 2), seconds: 1).starts_with("Now work")
+  run(edit world, Hands { tool: :opener }, 1)
+  expect world.caption().starts_with("Press and hold on the soft glass")
+}
+
+test "on the punty, advice about set glass comes before breath and refusals" {
+  var world = visited()
+  run(edit world, Hands { is_blowing: true }, 2)
+  run(edit world, Hands {}, 40)
+  for hands in [
+    pressing(:opener, 6),
+    pressing(:punty, 2),
+    pressing(:punty, 6),
+    Hands { is_blowing: true },
+  ] {
+    expect advice_after_tap(edit world, hands)
+      == "Below 700 °C nothing flows. Reheat it, or shelve your flask."
+  }
+}
+
+test "glass that tears from the punty is told of before breath and refusals, and is no burst" {
+  var world = in_mid_transfer()
+  for _ in 0..900 {
+    if world.bench.piece.offcuts.size > 1 { break }
+    world.step(Hands { is_reheating: true, tilt: 1, is_blowing: true }, 1.0 / 30.0)
+  }
+
+  expect world.caption() == "The glass tore away."
+  hands = Hands { tool: :punty, aim: place_on(world.bench.edges(), 0.5), is_pressing: true }
+  expect advice_after_tap(edit world, hands) == "The glass tore away."
+}
