@@ -45,8 +45,11 @@ fn hands_for(move: Move, elapsed: F32, bench: Bench) -> Hands {
     :use(tool, from, to) => {
       progress = saturate((elapsed - poising_seconds) / (move.seconds - poising_seconds))
 
-      // One snip is all that the shears need, and then they're put down.
-      if tool == :shears and elapsed > poising_seconds + 0.1 { return Hands { ..hands, tool } }
+      // One press is all that the shears or the punty need, and then they're put down.
+      if tool is :shears | :punty and elapsed > poising_seconds + 0.1 {
+        return Hands { ..hands, tool }
+      }
+
       aim = place_on(bench.edges(), mix(from, to, progress * (2 - progress)))
       Hands { ..hands, tool, aim, is_pressing: elapsed > poising_seconds }
     }

@@ -71,10 +71,12 @@ fn plate() -> List<Move> {
 
 fn bowl() -> List<Move> {
   [
-    move("A bowl begins as a bubble.", :blow, 6, goal: :width(10)),
-    move("Every gram that's cut off lands on the floor.", :use(:shears, 0.82, 0.82), 4),
+    move("A bowl begins as a bubble.", :blow, 6, goal: :width(9.5)),
+    move("The base comes first, so flatten a foot.", :use(:paddle, 1, 1), 2.2),
+    move("The punty takes the foot, and it breaks from the pipe.", :use(:punty, 0.35, 0.35), 2.4),
     move("The torch softens just the lip.", :use(:torch, 0.7, 1), 2.5),
-    move("A gentle spin opens it out.", :turn, 6, goal: :lip(12.5), spin: 0.45),
+    move("The jacks open it out from inside.", :use(:opener, 0.6, 0.6), 2),
+    move("A gentle spin flares it.", :turn, 6, goal: :lip(12.3), spin: 0.6),
   ]
 }
 
@@ -107,9 +109,9 @@ fn vase() -> List<Move> {
     move("Back to the fire, before it stiffens.", :reheat, 3.5),
     move("Hanging makes it longer.", :turn, 8, goal: :reach(27), tilt: 1),
     move("Another breath fills it out.", :blow, 4, goal: :width(8.3)),
-    move("The jacks pinch in its throat.", :use(:jacks, 0.68, 0.72), 3.2),
-    move("The shears open its mouth.", :use(:shears, 0.82, 0.82), 3),
-    move("The torch softens just the lip.", :use(:torch, 1, 1), 2),
-    move("Spinning flares whatever is still soft.", :turn, 5, goal: :lip(7), spin: 0.8),
+    move("The base comes first, so flatten a foot.", :use(:paddle, 1, 1), 2.4),
+    move("The punty takes the foot, and it breaks from the pipe.", :use(:punty, 0.06, 0.06), 2.4),
+    move("The torch softens just the lip.", :use(:torch, 1, 1), 2.4),
+    move("The jacks open its mouth from inside.", :use(:opener, 1, 1), 5, goal: :lip(6.2)),
   ]
 }

@@ -2,6 +2,7 @@ import random
 import shading { vec2 }
 import ./bench { random_hands }
 import ./glass/cell { glass_in }
+import ./glass/wall
 import ./outline { place_on }
 import ./tools { Tool }
 import ./transfer { pressing }
@@ -219,6 +220,18 @@ fn watch_a_piece(edit world: World) -> List<Text> {
   said
 }
 
+// The wall begins on the axis, and is level to a millimeter for a radius of 2.5 cm.
+fn has_flat_foot(vessel: Vessel) -> Bool {
+  rings = wall.measure(vessel.keepsake.cells, vessel.edges[0].radius)
+  rings[0].near.y == 0
+    and rings.all(ring => ring.far.x > -0.1 and (ring.near.y >= 2.5 or ring.far.x < 0.1))
+}
+
+test "the bowl and the vase that the shelf opens with each have a closed, flat foot" {
+  vessels = World().shelf.vessels
+  expect vessels.filter(has_flat_foot).map(vessel => vessel.keepsake.form.name) == ["bowl", "vase"]
+}
+
 test "each of the gaffer's 35 pairings is shelved under the name that he gave it" {
   set_time_limit(240s)
   var world = World()
@@ -227,6 +240,11 @@ test "each of the gaffer's 35 pairings is shelved under the name that he gave it
       var said = watch_a_piece(edit world)
       expect said.pop() == "The {name} cools, and goes on the shelf."
       expect said.any(words => words.lower_ascii().contains("a {name}"))
+
+      is_turned = name is "bowl" | "vase"
+      expect has_flat_foot(world.shelf.vessels[world.shelf.vessels.size - 1]) == is_turned
+      expect said.any(words => words.starts_with("The punty takes")) == is_turned
+      expect said.any(words => words.starts_with("The jacks open")) == is_turned
     }
   }
 }
@@ -409,4 +427,13 @@ test "glass that tears from the punty is told of before breath and refusals, and
   expect world.caption() == "The glass tore away."
   hands = Hands { tool: :punty, aim: place_on(world.bench.edges(), 0.5), is_pressing: true }
   expect advice_after_tap(edit world, hands) == "The glass tore away."
+}
+
+test "a visitor can take the pipe from the gaffer in the middle of his transfer" {
+  var world = World()
+  while world.bench.transfer is none { world.step(Hands {}, 1.0 / 30.0) }
+  world.hand_to_visitor()
+  run(edit world, Hands {}, 2)
+  expect world.bench.transfer is none and world.bench.piece.holder == :punty
+  expect world.gaffer is none and not is_saved_on_leaving(world)
 }
