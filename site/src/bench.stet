@@ -49,6 +49,7 @@ pub type Bench {
   lift: F32 = 0.0,
   withdrawn: F32,
 }
+  claim if @transfer is not none { @piece.holder == :punty }
 
 pub fn Bench.new(take piece: Piece, withdrawn: F32 = 0) -> Bench { Bench { piece, withdrawn } }
 
@@ -96,7 +97,7 @@ pub fn Bench.step(edit self, hands: Hands, seconds: F32) {
   // Or else the punty takes the piece, which moves no glass at any heat. It never gives one back.
   spec is_taken = old (@transfer is none and @punty_line(hands) is not none)
   claim if is_taken {
-    @piece.is_turned_from(ready)
+    hands.tool == :punty and hands.is_pressing and @piece.is_turned_from(ready)
   } else {
     @piece.holder == old @piece.holder
       and identical(

@@ -199,6 +199,7 @@ spec fn World.has_shelved(self, earlier: World) -> Bool {
   yours = yours_in(@shelf.vessels)
   yours.size == yours_in(earlier.shelf.vessels).size + 1
     and identical(yours[yours.size - 1].cells, earlier.bench.piece.cells)
+    and yours[yours.size - 1].holder == earlier.bench.piece.holder
 }
 
 // Takes the piece off the pipe for the shelf, if there's room for it.
