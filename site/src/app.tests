@@ -1030,3 +1030,19 @@ test "the page says why breath and a second press do nothing on the punty" {
   wait(2s)
   expect caption(tab) == "It's already on the punty." and tab.texts(css(".weight")) == weights
 }
+
+test "a press of the punty counts even in the frame that another ends, but picking it up doesn't" {
+  set_time_limit(480s)
+  tab = open_studio()
+  point_at(tab, neck)
+  tab.pointer_down()
+  wait(500ms)
+  tab.press("5")
+  wait(500ms)
+  expect not is_open(tab)
+
+  tab.pointer_up()
+  tab.pointer_down()
+  wait(200ms)
+  expect is_open(tab)
+}

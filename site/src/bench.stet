@@ -20,10 +20,12 @@ const steepest_tilt: F32 = 1.25
 const lung_pascals: F32 = 3000
 
 // `spin` and `tilt` run from 0 to 1. `aim` is where the tool is held, if it's been picked up.
+// `press_number` tells one press from the next, even if no step comes between them.
 pub data Hands {
   tool: Tool = :torch,
   aim: Vec2? = none,
   is_pressing: Bool = false,
+  press_number: Int = 0,
   spin: F32 = rolling_spin,
   tilt: F32 = 0.0,
   is_blowing: Bool = false,
@@ -78,8 +80,13 @@ pub fn Bench.edges(self) -> List<Edge> { outline(@piece.cells, @pose(), @piece.h
 
 // Anything is work but rolling the pipe, holding a tool, or pressing it out of reach of the glass.
 pub fn Bench.is_worked_by(self, hands: Hands) -> Bool {
-  resting = Hands { tool: hands.tool, aim: hands.aim, is_pressing: hands.is_pressing }
-  hands != resting or @is_pressed_by(hands)
+  Hands { tool, aim, is_pressing, press_number, .. } = hands
+  hands != Hands { tool, aim, is_pressing, press_number } or @is_pressed_by(hands)
+}
+
+// These hands are still making the press that they made in the last step.
+pub fn Bench.is_still_pressed_by(self, hands: Hands) -> Bool {
+  @hands.is_pressing and hands.is_pressing and hands.press_number == @hands.press_number
 }
 
 pub fn Bench.is_pressed_by(self, hands: Hands) -> Bool {
@@ -133,7 +140,7 @@ pub fn Bench.step(edit self, hands: Hands, seconds: F32) {
 
 // Where the piece breaks from the pipe, if these hands have just pressed the punty on it.
 fn Bench.punty_line(self, hands: Hands) -> Size? {
-  if hands.tool != :punty or not hands.is_pressing or @hands.is_pressing { return none }
+  if hands.tool != :punty or not hands.is_pressing or @is_still_pressed_by(hands) { return none }
   tools.breaking_line(@piece, try tools.grip(@edges(), try hands.aim))
 }
 

@@ -16,6 +16,7 @@ var tool = Tool.torch
 var pointer: Vec2? = none
 var on_tool: Finger? = none
 var has_left = false
+var press_number = 0
 
 // The keys hold the tool where this percentage of the glass is between it and the pipe.
 var along = 80
@@ -70,6 +71,7 @@ task lift_on_blur {
 action tap() {
   restart if running
 
+  @press_number += 1
   await sleep(150ms)
 }
 
@@ -149,6 +151,7 @@ pub fn hands(studio: World) -> Hands {
     tool: @tool,
     aim: aim(studio),
     is_pressing: @on_tool is not none or tap.running,
+    press_number: @press_number,
     spin: F32(@spin) / 100,
     tilt: F32(@tilt) / 100,
     is_blowing: not @on_blow.is_empty() or puff.running,

@@ -150,7 +150,10 @@ fn World.note_refusal(edit self, hands: Hands) {
   refusal = hands.tool.refusal(@bench.piece) else return
 
   // The very press that turned the piece may still be held, and that one wasn't refused.
-  if refusal == :already_turned and @bench.hands.is_pressing and @news.refusal != refusal { return }
+  if refusal == :already_turned and @bench.is_still_pressed_by(hands) and @news.refusal != refusal {
+    return
+  }
+
   if @bench.is_pressed_by(hands) { @news.add_refusal(refusal) }
 }
 
