@@ -568,7 +568,9 @@ test "whenever a visitor takes the pipe, it isn't with a tool that the gaffer's 
     tab.click("Gather")
     tab.click(tool)
     tab.click("Watch the gaffer")
-    wait(800ms)
+
+    // He picks up a color after his first puff, which can be over in 780 ms.
+    wait(600ms)
     expect tab.texts(css("[aria-pressed=true]")) == ["Torch"]
     point_at(tab, vec2(-5, 2))
     tab.pointer_down()
