@@ -26,6 +26,7 @@ pub type World {
   pub readonly sparks: Sparks = Sparks(),
   pub readonly shelf: Shelf = Shelf(),
   pub readonly is_between_pieces: Bool = false,
+  pub readonly is_paused: Bool = false,
   pub readonly gaffer: Gaffer? = Gaffer(first_pieces),
   recipe_number: Size = first_pieces,
   is_touched: Bool = false,
@@ -81,6 +82,7 @@ pub fn World.figures(self) -> Figures {
 }
 
 pub fn World.caption(self) -> Text {
+  if @is_paused { return "Paused. Press P or Resume to go on." }
   if @shelf.on_show() is some(vessel) {
     return "The {vessel.keepsake.form.name} cools, and goes on the shelf."
   }
@@ -91,16 +93,29 @@ pub fn World.caption(self) -> Text {
 
 pub fn World.forget_mishaps(edit self) { @news = News() }
 
+// Whoever has the pipe keeps it, but somebody is at the controls, so the 90 seconds start afresh.
+pub fn World.pause(edit self) { (@is_paused, @idle_seconds) = (true, 0) }
+
+pub fn World.resume(edit self) { (@is_paused, @idle_seconds) = (false, 0) }
+
 // `hands` are the visitor's, and count for nothing while the gaffer has the pipe.
 pub fn World.step(edit self, hands: Hands, seconds: F32) {
   claim @scraps.size == @bench.piece.offcuts.size
   claim @shelf.keeps_yours(old @shelf)
   claim if not hands.is_pressing and not hands.is_blowing { @has_waited(old self, seconds) }
 
-  @time += seconds
-  if @is_between_pieces { @change_over(seconds) } else { @work(hands, seconds) }
+  if @is_paused {
+    @hold_still(hands)
+  } else if @is_between_pieces {
+    @change_over(seconds)
+  } else {
+    @work(hands, seconds)
+  }
+
   @count_time(seconds)
   @drop_new_offcuts()
+  if @is_paused { return }
+  @time += seconds
   for edit scrap in @scraps { scrap.step(seconds) }
   @kindle_sparks(seconds)
   @sparks.step(seconds)
@@ -111,24 +126,28 @@ pub fn World.wait(edit self, seconds: F32) {
   claim @shelf.keeps_yours(old @shelf)
   claim @has_waited(old self, seconds)
 
-  @bench.wait(seconds)
+  if not @is_paused { @bench.wait(seconds) }
   @count_time(seconds)
 }
 
-// Time passes for the gaffer, the news and the shelf.
+// Time passes for the gaffer, the news and the shelf. A pause doesn't stop the gaffer's wait, or
+// one that was left would keep him away for good.
 fn World.count_time(edit self, seconds: F32) {
   claim @shelf.keeps_yours(old @shelf)
   claim @has_waited(old self, seconds)
 
+  was_paused = @is_paused
   @idle_seconds += seconds
   if @idle_seconds > patience_seconds { @hand_to_gaffer() }
+  if was_paused { return }
   @news.age(seconds)
   @shelf.step(@camera(), seconds)
 }
 
-// Either the gaffer has the pipe, or these seconds have counted toward the 90 that he waits.
+// Either the gaffer has the pipe and isn't paused, or these seconds have counted toward the 90 that
+// he waits.
 spec fn World.has_waited(self, earlier: World, seconds: F32) -> Bool {
-  @gaffer is not none
+  (@gaffer is not none and not @is_paused)
     or (identical(@idle_seconds, earlier.idle_seconds + seconds) and not (@idle_seconds > 90))
 }
 
@@ -143,6 +162,10 @@ fn World.work(edit self, hands: Hands, seconds: F32) {
   @note_refusal(hands)
   @bench.step(hands, seconds)
   if @bench.mishap is some(mishap) { @news.add(mishap) }
+  if hands.is_pressing or hands.is_blowing { @idle_seconds = 0 }
+}
+
+fn World.hold_still(edit self, hands: Hands) {
   if hands.is_pressing or hands.is_blowing { @idle_seconds = 0 }
 }
 
@@ -181,7 +204,7 @@ pub fn World.make_room(edit self) {
 // The gaffer shelves the visitor's work, if they've done any, and starts on a new piece. If there's
 // no room for it, it's discarded.
 pub fn World.hand_to_gaffer(edit self) {
-  claim @gaffer is not none
+  claim @gaffer is not none and not @is_paused
   claim @shelf.keeps_yours(old @shelf)
   claim if old (@gaffer is none and @is_touched and not @is_between_pieces) {
     if yours_in(old @shelf.vessels).size < 7 {
@@ -191,6 +214,7 @@ pub fn World.hand_to_gaffer(edit self) {
     }
   }
 
+  @is_paused = false
   if @gaffer is not none { return }
   if @is_touched { @finish() }
   @gaffer = Gaffer(@recipe_number)

@@ -437,3 +437,84 @@ test "a visitor can take the pipe from the gaffer in the middle of his transfer"
   expect world.bench.transfer is none and world.bench.piece.holder == :punty
   expect world.gaffer is none and not is_saved_on_leaving(world)
 }
+
+// ## Pausing
+
+// The studio in the middle of each thing that takes time.
+fn busy_studios() -> List<World> {
+  var watched = World(), reheating = visited(), cut = with_footed_bubble(), burst = visited()
+  run(edit watched, Hands {}, 7)
+  run(edit reheating, Hands { is_reheating: true, tilt: 1 }, 1)
+  cut.step(pressing(:shears, 10), 1.0 / 30.0)
+  while burst.bench.mishap is none {
+    burst.step(Hands { is_blowing: true, is_reheating: true }, 1.0 / 30.0)
+  }
+
+  var on_show = copy cut
+  on_show.finish()
+  run(edit on_show, Hands {}, 1)
+  [watched, reheating, cut, burst, on_show, in_mid_transfer()]
+}
+
+test "whatever the hands do in a pause, the studio goes on as if there had been none" {
+  set_time_limit(120s)
+  var rng = random.new(each(0..3))
+  for busy in busy_studios() {
+    var paused = copy busy, unpaused = copy busy
+    paused.pause()
+    for _ in 0..20 {
+      run(edit paused, random_hands(edit rng), 1)
+      paused.wait(1)
+      expect paused.figures() == busy.figures() and paused.bench.edges() == busy.bench.edges()
+      expect paused.caption() == "Paused. Press P or Resume to go on."
+    }
+
+    paused.resume()
+    for _ in 0..150 {
+      paused.step(Hands {}, 1.0 / 30.0)
+      unpaused.step(Hands {}, 1.0 / 30.0)
+      expect paused.bench.piece == unpaused.bench.piece and paused.caption() == unpaused.caption()
+      expect paused.bench.pose() == unpaused.bench.pose() and paused.scraps == unpaused.scraps
+      expect paused.shelf == unpaused.shelf and paused.gaffer == unpaused.gaffer
+    }
+  }
+}
+
+test "a pause isn't work, and nor is a spin that never told on the glass" {
+  var world = visited()
+  world.pause()
+  run(edit world, Hands { spin: 1, tilt: 1 }, 2)
+  world.resume()
+  run(edit world, Hands {}, 1)
+  expect not is_saved_on_leaving(world)
+}
+
+test "a pause that's left for 90 seconds ends, and the gaffer shelves the piece as it went in" {
+  var world = with_footed_bubble()
+  run(edit world, Hands {}, 5)
+  cells = copy world.bench.piece.cells
+  world.pause()
+  run(edit world, Hands {}, 89)
+  expect world.is_paused and world.gaffer is none
+  run(edit world, Hands {}, 2)
+  expect not world.is_paused and world.gaffer is not none
+  expect world.shelf.collection().pieces.map(piece => piece.cells) == [cells]
+}
+
+test "however long the gaffer has worked, he's paused for 90 seconds, and then carries on" {
+  var world = World()
+  run(edit world, Hands {}, 100)
+  before = copy world
+  world.pause()
+  world.wait(89)
+  expect world.is_paused
+  world.wait(2)
+  expect not world.is_paused and world.gaffer == before.gaffer and world.bench == before.bench
+}
+
+test "a pause doesn't run out while a tool or Blow is held down" {
+  var world = visited()
+  world.pause()
+  run(edit world, each(Hands { is_blowing: true }, Hands { is_pressing: true }), 100)
+  expect world.is_paused
+}
