@@ -45,9 +45,10 @@ main { --cm: min(100dvh / 64, 100vw / 54); }
   pointer-events: none;
 }
 
+/* The link is level with the last line of advice, so it stays put however many there are. */
 .caption {
   display: flex;
-  align-items: baseline;
+  align-items: last baseline;
   gap: 0.8rem;
   width: min(100% - 1rem, 54rem);
   margin: 0;
@@ -58,6 +59,7 @@ main { --cm: min(100dvh / 64, 100vw / 54); }
 .caption button { pointer-events: auto; }
 
 .controls { display: flex; flex-wrap: wrap; justify-content: center; gap: 0.4rem; }
+.hand-controls { display: contents; }
 .controls [role="group"] {
   display: flex;
   flex: none;
@@ -93,7 +95,7 @@ main { --cm: min(100dvh / 64, 100vw / 54); }
 .no-gpu { position: fixed; inset: 45% 1rem auto; text-align: center; }
 
 /* On a phone, the controls shrink to keep clear of the glass. */
-@media (max-width: 1050px), (max-height: 600px) {
+@media (max-width: 1120px), (max-height: 600px) {
   .placard { left: 0.75rem; }
   .placard h1 { margin: 0; font-size: 1.1rem; }
   .readout, .key-hint { font-size: 0.7rem; line-height: 1.3; }
@@ -114,6 +116,12 @@ main { --cm: min(100dvh / 64, 100vw / 54); }
   .dock { inset-inline: 0.25rem; }
   .controls [aria-label="Tools"] button { width: 9vw; }
   .controls .swatch { width: 5.5vw; }
+}
+
+/* The second row has to hold Pause too. */
+@media (max-width: 350px) {
+  .sliders { padding: 0 0.2rem; }
+  .sliders input { width: 3rem; }
 }
 
 /* A tall window has room for the placard on the floor. */

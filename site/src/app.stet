@@ -6,7 +6,7 @@ import storage
 import widgets/dialog
 import widgets/shortcuts
 import widgets/tooltips { Tooltips }
-import ./controls { Controls }
+import ./controls { Controls, HandControls }
 import ./draw/scene
 import ./keys
 import ./readout { Readout }
@@ -141,8 +141,17 @@ fn start_over() {
   visitor.steady_pipe()
 }
 
+fn pause_or_resume() {
+  if @studio.is_paused { @studio.resume() } else { @studio.pause() }
+}
+
 fn hear_key(event: KeyEvent) {
   order = @keyboard.press(event, keys.commands) else return
+  if order == :pause {
+    if not event.repeat { pause_or_resume() }
+    return
+  }
+
   @studio.hand_to_visitor()
   visitor.obey(order, :key(event.code), @studio)
 }
@@ -184,14 +193,18 @@ view Page() {
             <button class="link" on.click={start_over()}>"Try it yourself"</button>
           }
         </p>
-        <Controls
-          on.pointerdown={@studio.hand_to_visitor()}
-          on.click={@studio.hand_to_visitor()}
-          on.input={@studio.hand_to_visitor()}
-          hands={if @studio.gaffer is none { visitor.hands(@studio) } else { @studio.bench.hands }}
-          on.finish={finish()}
-          on.start_over={start_over()}
-        />
+        <Controls is_paused={@studio.is_paused} on.pause_or_resume={pause_or_resume()}>
+          <HandControls
+            on.pointerdown={@studio.hand_to_visitor()}
+            on.click={@studio.hand_to_visitor()}
+            on.input={@studio.hand_to_visitor()}
+            hands={
+              if @studio.gaffer is none { visitor.hands(@studio) } else { @studio.bench.hands }
+            }
+            on.finish={finish()}
+            on.start_over={start_over()}
+          />
+        </Controls>
       </div>
     }
     <Tooltips/>

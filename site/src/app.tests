@@ -1048,3 +1048,174 @@ test "a press of the punty counts even in the frame that another ends, but picki
   wait(200ms)
   expect is_open(tab)
 }
+
+// ## Pausing
+
+fn figures(tab: BrowserTab) -> List<Text> { tab.texts(css("dd")) }
+
+fn is_paused(tab: BrowserTab) -> Bool {
+  reads_paused = caption(tab) == "Paused. Press P or Resume to go on."
+  expect tab.is_visible("Resume") == reads_paused and tab.is_visible("Pause") != reads_paused
+  reads_paused
+}
+
+// Pauses for this long, in which no figure may change, and then resumes.
+fn pause_for(tab: BrowserTab, time: Duration) {
+  before = figures(tab)
+  tab.click("Pause")
+  wait(time)
+  expect is_paused(tab) and figures(tab) == before
+  tab.click("Resume")
+  expect not is_paused(tab)
+}
+
+test "a bubble that's paused for 40 seconds is as hot afterward as one that wasn't" {
+  set_time_limit(480s)
+  (tab, unpaused) = (open_studio(), open_studio())
+  blow_for(unpaused, 4s)
+  wait(5s)
+  usual = hottest(unpaused)
+  unpaused.close()
+
+  tab.reload()
+  tab.click("Torch")
+  blow_for(tab, 4s)
+  pause_for(tab, 40s)
+  wait(5s)
+  expect figures(tab)[0].ends_with("soft") and (hottest(tab) - usual).abs() <= 20
+}
+
+// These run through the pipe, and down across the gather and the air below it.
+fn colors_of_bench(tab: BrowserTab) -> List<TestColor> {
+  look(tab)
+  [vec2(-30, 2), vec2(-6, -2), vec2(-5, 6), vec2(-5, 8), vec2(-5, 9), vec2(-5, 11)].map(
+    at => color_at(tab, at)
+  )
+}
+
+test "a paused gather stops sagging, and Spin and Tilt move nothing until Resume" {
+  set_time_limit(960s)
+  tab = open_studio()
+  tab.type("Spin", "0")
+  wait(1s)
+  tab.click("Pause")
+  before = colors_of_bench(tab)
+  let_pass(tab, 10s)
+  tab.type("Spin", "100")
+  tab.type("Tilt", "100")
+  wait(10s)
+  expect is_paused(tab) and tab.value("Spin") == "100" and tab.value("Tilt") == "100"
+  expect colors_of_bench(tab) == before and is_molten(before[2])
+
+  tab.click("Resume")
+  let_pass(tab, 2s)
+  expect is_dark(colors_of_bench(tab)[2])
+}
+
+test "a transfer that's paused takes the rest of its time afterward, and leaves one offcut" {
+  set_time_limit(480s)
+  tab = open_studio()
+  blow_for(tab, 2s)
+  use_tool(tab, "Punty", neck, 0s)
+  wait(500ms)
+  weights = tab.texts(css(".weight"))
+  pause_for(tab, 10s)
+
+  // The shears do nothing until it's over.
+  use_tool(tab, "Cut", vec2(-6, 2), 0s)
+  wait(1500ms)
+  expect grams(weights[2]) > 0 and tab.texts(css(".weight")) == weights
+  use_tool(tab, "Cut", vec2(-6, 2), 0s)
+  wait(300ms)
+  expect grams(tab.texts(css(".weight"))[2]) > grams(weights[2])
+}
+
+test "the gaffer keeps the pipe through a pause, and a pause isn't a visitor's work" {
+  set_time_limit(480s)
+  tab = open_to_watch()
+  wait(7s)
+  pause_for(tab, 30s)
+  tab.press("p")
+  expect is_paused(tab) and tab.is_visible("Try it yourself")
+  tab.press("p")
+  expect caption(tab) == "A plate begins as a bubble."
+  expect becomes_true(30s, () => caption(tab).ends_with("goes on the shelf."))
+  expect caption(tab).starts_with("The plate") and tab.is_visible("Try it yourself")
+
+  wait(5s)
+  tab.click("Try it yourself")
+  pause_for(tab, 1s)
+  wait(1s)
+  tab.click("Watch the gaffer")
+  wait(1s)
+  expect is_gaffer_at_work(tab) and saved_pieces(tab).is_empty()
+}
+
+test "a piece on show waits out a pause, and a reload ends the pause and keeps the piece" {
+  set_time_limit(480s)
+  tab = open_studio()
+  tab.click("Shelve")
+  wait(1s)
+  pause_for(tab, 10s)
+  wait(2800ms)
+  expect caption(tab) == "The lump cools, and goes on the shelf."
+  wait(400ms)
+  expect hottest(tab) > 1100
+
+  tab.click("Shelve")
+  wait(1s)
+  tab.click("Pause")
+  wait(5s)
+  tab.reload()
+  wait(200ms)
+  expect not is_paused(tab) and saved_pieces(tab).size == 2
+}
+
+test "holding P, or Enter on the button, counts as one press" {
+  set_time_limit(480s)
+  tab = open_studio()
+  for key in ["p", "enter"] {
+    for is_pausing in [true, false] {
+      tab.focus(if is_pausing { "Pause" } else { "Resume" })
+      tab.key_down(key)
+      for _ in 0..20 {
+        wait(100ms)
+        tab.key_repeat(key)
+        expect is_paused(tab) == is_pausing
+      }
+
+      tab.key_up(key)
+    }
+  }
+}
+
+test "every control fits a narrow window, and none moves when Pause becomes Resume" {
+  set_time_limit(480s)
+  tab = open_studio()
+  for width in [390, 320, 1121] {
+    tab.resize(width, 800)
+    boxes = tab.bounding_boxes(css(".dock button, .dock input"))
+    expect boxes.all(box => box.x >= 0 and box.x + box.width <= F64(width))
+    expect tab.bounding_box("Pause").y == tab.bounding_box("Blow").y
+    tab.click("Pause")
+    expect tab.bounding_boxes(css(".dock button, .dock input")) == boxes
+    expect not tab.overflows_horizontally("Resume")
+    tab.click("Resume")
+  }
+}
+
+test "whoever is paused, and however slow the screen, the gaffer is at work in 100 seconds" {
+  set_time_limit(960s)
+  tab = open_to_watch()
+  tab.set_frame_rate(1)
+  for last_press in ["Watch the gaffer", "Reheat", "Shelve"] {
+    tab.click("Gather")
+    wait(2s)
+    tab.click(last_press)
+    wait(1s)
+    tab.click("Pause")
+    wait(88s)
+    expect is_paused(tab)
+    expect becomes_true(12s, () => not is_paused(tab) and is_gaffer_at_work(tab))
+  }
+}

@@ -5,9 +5,31 @@ import ./colors { Color }
 import ./tools { Tool }
 import ./visitor
 
+// Pause stands apart, since using any of the others takes the pipe.
+pub view Controls(is_paused: Bool, on.pause_or_resume, children: view()) {
+  <div class="controls">
+    children()
+    <div role="group" aria-label="Time">
+      <button
+        class="ghost"
+        data-tip={if is_paused { "Go on from here" } else { "Stop the glass where it is" }}
+        data-tip-keys="P"
+        on.click={on.pause_or_resume()}
+        on.keydown.enter={if event.repeat { event.prevent_default() }}
+      >
+        if is_paused {
+          <Icon name={icons.play}/>"Resume"
+        } else {
+          <Icon name={icons.pause}/>"Pause"
+        }
+      </button>
+    </div>
+  </div>
+}
+
 // `hands` is what's being done to the piece now.
-pub view Controls(hands: Hands, on.finish, on.start_over, ...div) {
-  <div class="controls" role="presentation" ...>
+pub view HandControls(hands: Hands, on.finish, on.start_over, ...div) {
+  <div class="hand-controls" role="presentation" ...>
     <div role="group" aria-label="Tools">
       <ToolButton
         tool={:torch}

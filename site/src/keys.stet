@@ -2,7 +2,15 @@
 import widgets/shortcuts { Command }
 import ./tools { Tool }
 
-pub type Order = pick_up(Tool) | move_tool(Int) | use_tool | blow | reheat | spin(Int) | tilt(Int)
+pub type Order =
+  | pick_up(Tool)
+  | move_tool(Int)
+  | use_tool
+  | blow
+  | reheat
+  | spin(Int)
+  | tilt(Int)
+  | pause
 
 pub const commands: List<Command<Order>> = [
   Command { id: Order.pick_up(:torch), label: "Torch", keys: "1" },
@@ -20,4 +28,5 @@ pub const commands: List<Command<Order>> = [
   Command { id: Order.spin(10), label: "Spin faster", keys: "d" },
   Command { id: Order.tilt(-20), label: "Tilt up", keys: "w" },
   Command { id: Order.tilt(20), label: "Tilt down", keys: "s" },
+  Command { id: Order.pause, label: "Pause or resume", keys: "p" },
 ]

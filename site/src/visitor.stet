@@ -134,6 +134,9 @@ pub fn obey(order: Order, finger: Finger, studio: World) {
     :reheat => reheat()
     :spin(change) => set_spin(@spin + change)
     :tilt(change) => set_tilt(@tilt + change)
+
+    // It's the studio that pauses, and the hands stay as they are.
+    :pause => {}
   }
 }
 
