@@ -47,6 +47,13 @@ task save_shelf {
   if collection != @saved.value { @saved.set(collection) }
 }
 
+// This watches the studio itself, since a pause can also run out.
+task pause_hands {
+  restart on @studio.is_paused
+
+  visitor.set_paused(@studio.is_paused)
+}
+
 // A browser may take its GPU away, as after a long sleep, and then have none for a while.
 task find_gpu {
   loop {
@@ -116,6 +123,7 @@ fn drop_question() {
 action finish() {
   skip if running
 
+  resume()
   @studio.hand_to_visitor()
   @studio.forget_mishaps()
   if @studio.needs_room() and not await ask_for_room() { return }
@@ -126,6 +134,7 @@ action finish() {
 action watch_gaffer() {
   skip if running
 
+  resume()
   if @studio.gaffer_needs_room() {
     // The question gets a whole 90 seconds, however long the pipe had been left.
     @studio.hand_to_visitor()
@@ -136,16 +145,21 @@ action watch_gaffer() {
 }
 
 fn start_over() {
+  resume()
   @studio.hand_to_visitor()
   @studio.start_over()
   visitor.steady_pipe()
 }
 
+fn resume() { @studio.resume(visitor.hands(@studio)) }
+
 fn pause_or_resume() {
-  if @studio.is_paused { @studio.resume() } else { @studio.pause() }
+  if @studio.is_paused { resume() } else { @studio.pause() }
 }
 
 fn hear_key(event: KeyEvent) {
+  // Enter clicks a button again for as long as it's held, which would pass for a new press.
+  if @studio.is_paused and event.repeat and event.key == "Enter" { event.prevent_default() }
   order = @keyboard.press(event, keys.commands) else return
   if order == :pause {
     if not event.repeat { pause_or_resume() }
@@ -154,6 +168,7 @@ fn hear_key(event: KeyEvent) {
 
   @studio.hand_to_visitor()
   visitor.obey(order, :key(event.code), @studio)
+  if order is :use_tool | :blow | :reheat and not event.repeat { resume() }
 }
 
 view Page() {
@@ -172,6 +187,7 @@ view Page() {
         if not visitor.is_main_button(event) { return }
         @studio.hand_to_visitor()
         visitor.press(event)
+        resume()
       }
       on.pointermove={visitor.point(event)}
       on.pointerleave={visitor.leave(event)}
@@ -201,6 +217,7 @@ view Page() {
             hands={
               if @studio.gaffer is none { visitor.hands(@studio) } else { @studio.bench.hands }
             }
+            on.work={resume()}
             on.finish={finish()}
             on.start_over={start_over()}
           />

@@ -1,6 +1,7 @@
 import json
 import shading { Vec2, vec2 }
 import test_tabs { BrowserTab, TestColor, becomes_true, css, open_blank_tab, open_tab, wait }
+import ./glass/wall
 import ./shelf { Keepsake, first_shelf, second_shelf }
 import ./stage
 
@@ -1208,14 +1209,176 @@ test "whoever is paused, and however slow the screen, the gaffer is at work in 1
   set_time_limit(960s)
   tab = open_to_watch()
   tab.set_frame_rate(1)
-  for last_press in ["Watch the gaffer", "Reheat", "Shelve"] {
+  for last_press in ["Watch the gaffer", "Blow", "Reheat", "Shelve"] {
     tab.click("Gather")
     wait(2s)
     tab.click(last_press)
-    wait(1s)
+    wait(100ms)
     tab.click("Pause")
     wait(88s)
     expect is_paused(tab)
     expect becomes_true(12s, () => not is_paused(tab) and is_gaffer_at_work(tab))
   }
+}
+
+test "the shears can be aimed in a pause, and one press ends it and makes one offcut" {
+  set_time_limit(960s)
+  tab = open_studio()
+  blow_for(tab, 2s)
+  tab.click("Pause")
+  look(tab)
+  above = List.filled_by(8, k => vec2(-4 + F32(k) / 2, -9))
+  expect above.all(at => color_at(tab, at).b < 75)
+  tab.click("Cut")
+  point_at(tab, vec2(-3, 2))
+  look(tab)
+  expect above.any(at => color_at(tab, at).b > 75)
+  let_pass(tab, 10s)
+  expect is_paused(tab) and not is_open(tab)
+
+  tab.pointer_down()
+  expect not is_paused(tab)
+  wait(200ms)
+  weights = tab.texts(css(".weight"))
+  wait(1s)
+  expect is_open(tab) and grams(weights[2]) > 0 and tab.texts(css(".weight")) == weights
+}
+
+test "a new press of whatever works the glass ends a pause, and then does what it always does" {
+  set_time_limit(480s)
+  tab = open_studio()
+  for (control, sign) in [
+    ("b", css(".working", text: "Blow")),
+    ("r", css(".working", text: "Reheat")),
+    ("Gather", "2,402 g"),
+    ("Blow", css(".working", text: "Blow")),
+    ("Reheat", css(".working", text: "Reheat")),
+    ("Shelve", "The lump cools, and goes on the shelf."),
+    ("Watch the gaffer", "Try it yourself"),
+    ("Try it yourself", "Watch the gaffer"),
+    ("f", "open"),
+  ] {
+    wait(4s)
+
+    // A key brings up the tooltip of a button that has the focus, which could cover the link.
+    tab.focus("Torch")
+    tab.press("p")
+    if control == "f" { tab.press("4") }
+    wait(300ms)
+    expect is_paused(tab) and not tab.is_visible(sign)
+    if control.size == 1 { tab.press(control) } else { tab.click(control) }
+    wait(300ms)
+    expect not is_paused(tab) and tab.is_visible(sign)
+  }
+}
+
+test "choosing, aiming, Spin and Tilt take the pipe from a paused gaffer, and leave it paused" {
+  set_time_limit(480s)
+  tab = open_to_watch()
+  for control in ["2", "q", "e", "a", "d", "w", "s", "Punty", "Ruby", "Spin"] {
+    tab.click("Pause")
+    point_at(tab, vec2(-5, 2))
+    tab.right_click(css("canvas"))
+    expect tab.is_visible("Try it yourself")
+    if control.size == 1 { tab.press(control) } else { tab.click(control) }
+    wait(200ms)
+    expect is_paused(tab)
+    tab.click("Watch the gaffer")
+    wait(200ms)
+  }
+
+  expect saved_pieces(tab).is_empty()
+}
+
+test "a key that was already held doesn't end a pause, however it repeats" {
+  set_time_limit(480s)
+  tab = open_studio()
+  for key in ["b", "r", "f", "enter"] {
+    tab.focus("Blow")
+    tab.key_down(key)
+    wait(200ms)
+    tab.press("p")
+    before = figures(tab)
+    for _ in 0..10 {
+      tab.key_repeat(key)
+      wait(100ms)
+    }
+
+    tab.key_up(key)
+    wait(200ms)
+    expect is_paused(tab) and figures(tab) == before
+    tab.press("p")
+  }
+}
+
+test "letting go of Blow doesn't end a pause" {
+  set_time_limit(480s)
+  tab = open_studio()
+  for way in Way.all {
+    hold_blow(tab, way)
+    wait(200ms)
+    tab.press("p")
+    before = figures(tab)
+    wait(1s)
+    let_go_of_blow(tab, way)
+    wait(200ms)
+    expect is_paused(tab) and figures(tab) == before
+    tab.press("p")
+  }
+}
+
+fn is_reheating(tab: BrowserTab) -> Bool { tab.count(css(".working", text: "Reheat")) == 1 }
+
+test "a reheat takes the rest of its time after a pause, and ends as hot as one without" {
+  set_time_limit(480s)
+  tab = open_studio()
+  tab.click("Reheat")
+  wait(3s)
+  usual = hottest(tab)
+
+  tab.reload()
+  tab.click("Reheat")
+  wait(1s)
+  pause_for(tab, 20s)
+  wait(1s)
+
+  // No time counts in this one either, though the page gets no frames.
+  tab.click("Pause")
+  tab.hide()
+  wait(10m)
+  tab.show()
+  tab.click("Resume")
+  wait(900ms)
+  expect is_reheating(tab)
+  wait(200ms)
+  expect not is_reheating(tab) and (hottest(tab) - usual).abs() <= 20
+}
+
+test "a tap of Blow gives a whole puff, whether it ends a pause or a pause interrupts it" {
+  set_time_limit(480s)
+  tab = open_studio()
+  for (is_after_pause, is_interrupted) in [(false, false), (true, false), (false, true)] {
+    tab.reload()
+    tab.click("Torch")
+    wait(1s)
+    if is_after_pause {
+      tab.click("Pause")
+      wait(2s)
+    }
+
+    tab.click("Blow")
+    wait(200ms)
+    if is_interrupted { pause_for(tab, 2s) }
+    wait(1s)
+    tab.click("Shelve")
+  }
+
+  hollows = saved_pieces(tab).map(piece => {
+    rings = wall.measure(piece.cells, wall.collar_radius)
+    wall.hollow(rings) / rings.sum(ring => ring.volume)
+  })
+
+  // A gather's hollow is 0.38 of its glass.
+  expect hollows.size == 3 and hollows[0] > 0.5
+  expect hollows.all(hollow => hollow.is_near(hollows[0], 0.01))
 }

@@ -192,6 +192,13 @@ pub fn Bench.withdraw(edit self, seconds: F32) {
   @withdrawn = saturate(@withdrawn + seconds)
 }
 
+// This takes the place of `step` in a pause, where a tool can be aimed or let go, but not used.
+pub fn Bench.hold_still(edit self, hands: Hands, seconds: F32) {
+  is_pressing = @is_still_pressed_by(hands)
+  @hands = Hands { ..@hands, tool: hands.tool, aim: hands.aim, is_pressing }
+  @follow_press(seconds)
+}
+
 // Some tools do their work at once. The others press on the wall, and leave the rest to its flow.
 fn Bench.use_tool(edit self, hands: Hands, seconds: F32) -> List<Press> {
   claim only_heated_or_colored(old @piece.cells, @piece.mended(old @piece))
@@ -223,9 +230,13 @@ fn Bench.follow(edit self, hands: Hands, seconds: F32) {
   @spin = mix(@spin, hands.spin, 2.5 * seconds)
   @tilt = mix(@tilt, hands.tilt, 3 * seconds)
   @breath = mix(@breath, if hands.is_blowing { 1 } else { 0 }, 8 * seconds)
-  @effort = mix(@effort, if hands.is_pressing { 1 } else { 0 }, 14 * seconds)
+  @follow_press(seconds)
   @carried = saturate(@carried + (if hands.is_reheating { seconds } else { -seconds }))
   @turn = modulo(@turn + 15 * @spin * seconds, tau)
+}
+
+fn Bench.follow_press(edit self, seconds: F32) {
+  @effort = mix(@effort, if @hands.is_pressing { 1 } else { 0 }, 14 * seconds)
 }
 
 // The furnace is gentlest by the pipe, which stays outside its mouth.

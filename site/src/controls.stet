@@ -27,8 +27,8 @@ pub view Controls(is_paused: Bool, on.pause_or_resume, children: view()) {
   </div>
 }
 
-// `hands` is what's being done to the piece now.
-pub view HandControls(hands: Hands, on.finish, on.start_over, ...div) {
+// `hands` is what's being done to the piece now, and `on.work` hears each press of Blow or Reheat.
+pub view HandControls(hands: Hands, on.work, on.finish, on.start_over, ...div) {
   <div class="hand-controls" role="presentation" ...>
     <div role="group" aria-label="Tools">
       <ToolButton
@@ -81,7 +81,7 @@ pub view HandControls(hands: Hands, on.finish, on.start_over, ...div) {
       />
     </div>
     <Swatches held={hands.tool}/>
-    <PipeControls hands={hands}/>
+    <PipeControls hands={hands} on.work={on.work()}/>
     <div role="group" aria-label="Piece">
       <button class="ghost" data-tip="Cool it and put it on the shelf" on.click={on.finish()}>
         <Icon name={icons.amphora}/>"Shelve"
@@ -115,18 +115,24 @@ view Swatches(held: Tool) {
   </div>
 }
 
-view PipeControls(hands: Hands) {
+view PipeControls(hands: Hands, on.work) {
   <div role="group" aria-label="Pipe">
     <button
       class="primary"
       data-tip="Press for a puff, or hold"
       data-tip-keys="B"
       class.working={hands.is_blowing}
-      on.pointerdown={if visitor.is_main_button(event) { visitor.blow(:pointer(event.id)) }}
+      on.pointerdown={
+        if not visitor.is_main_button(event) { return }
+        visitor.blow(:pointer(event.id))
+        on.work()
+      }
       on.pointerleave={visitor.lift(:pointer(event.id))}
       on.click={
         // A pointer has had its puff already, so this is only for Enter and the space bar.
-        if event.click_count == 0 { visitor.puff() }
+        if event.click_count != 0 { return }
+        visitor.puff()
+        on.work()
       }
     >
       <Icon name={icons.wind}/>"Blow"
@@ -136,7 +142,10 @@ view PipeControls(hands: Hands) {
       class.working={hands.is_reheating}
       data-tip="Soften it all in the furnace"
       data-tip-keys="R"
-      on.click={visitor.reheat()}
+      on.click={
+        visitor.reheat()
+        on.work()
+      }
     >
       <Icon name={icons.sun}/>"Reheat"
     </button>

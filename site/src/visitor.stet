@@ -27,6 +27,22 @@ var spin = 20
 var tilt = 0
 var on_blow = Set<Finger>()
 
+var is_paused = false
+
+pub fn set_paused(is_now_paused: Bool) { @is_paused = is_now_paused }
+
+// Sleeps for this long, not counting the time in any pause.
+fn sleep_unpaused(time: Duration) {
+  var left = time
+  while left > 0s {
+    await until not @is_paused
+    began = Clock.monotonic()
+    await race(() => await sleep(left), () => { await until @is_paused })
+    if not @is_paused { return }
+    left -= Clock.monotonic() - began
+  }
+}
+
 pub fn pick_up(chosen: Tool) { @tool = chosen }
 
 // On a Mac, a click with Ctrl is a right click too.
@@ -101,14 +117,14 @@ pub fn blow(finger: Finger) {
 pub action puff() {
   restart if running
 
-  await sleep(550ms)
+  await sleep_unpaused(550ms)
 }
 
 // The piece comes back out by itself, since it would drip off the pipe if it were forgotten.
 pub action reheat() {
   restart if running
 
-  await sleep(3s)
+  await sleep_unpaused(3s)
 }
 
 fn move_tool(change: Int) {
@@ -157,7 +173,9 @@ pub fn hands(studio: World) -> Hands {
     press_number: @press_number,
     spin: F32(@spin) / 100,
     tilt: F32(@tilt) / 100,
-    is_blowing: not @on_blow.is_empty() or puff.running,
+
+    // A puff that's waiting out a pause mustn't pass for a held Blow, which keeps the gaffer away.
+    is_blowing: not @on_blow.is_empty() or (puff.running and not studio.is_paused),
     is_reheating: reheat.running,
   }
 }

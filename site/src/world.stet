@@ -96,7 +96,13 @@ pub fn World.forget_mishaps(edit self) { @news = News() }
 // Whoever has the pipe keeps it, but somebody is at the controls, so the 90 seconds start afresh.
 pub fn World.pause(edit self) { (@is_paused, @idle_seconds) = (true, 0) }
 
-pub fn World.resume(edit self) { (@is_paused, @idle_seconds) = (false, 0) }
+pub fn World.resume(edit self, hands: Hands) {
+  if not @is_paused { return }
+
+  // The shears only cut once the last press is seen to be over, and no step may have seen that.
+  @hold_still(hands, 0)
+  (@is_paused, @idle_seconds) = (false, 0)
+}
 
 // `hands` are the visitor's, and count for nothing while the gaffer has the pipe.
 pub fn World.step(edit self, hands: Hands, seconds: F32) {
@@ -105,7 +111,7 @@ pub fn World.step(edit self, hands: Hands, seconds: F32) {
   claim if not hands.is_pressing and not hands.is_blowing { @has_waited(old self, seconds) }
 
   if @is_paused {
-    @hold_still(hands)
+    @hold_still(hands, seconds)
   } else if @is_between_pieces {
     @change_over(seconds)
   } else {
@@ -165,7 +171,8 @@ fn World.work(edit self, hands: Hands, seconds: F32) {
   if hands.is_pressing or hands.is_blowing { @idle_seconds = 0 }
 }
 
-fn World.hold_still(edit self, hands: Hands) {
+fn World.hold_still(edit self, hands: Hands, seconds: F32) {
+  if @gaffer is none { @bench.hold_still(hands, seconds) }
   if hands.is_pressing or hands.is_blowing { @idle_seconds = 0 }
 }
 

@@ -469,7 +469,8 @@ test "whatever the hands do in a pause, the studio goes on as if there had been 
       expect paused.caption() == "Paused. Press P or Resume to go on."
     }
 
-    paused.resume()
+    // The advice goes by the tool, so the visitor picks up the one that they had.
+    paused.resume(busy.bench.hands)
     for _ in 0..150 {
       paused.step(Hands {}, 1.0 / 30.0)
       unpaused.step(Hands {}, 1.0 / 30.0)
@@ -484,7 +485,7 @@ test "a pause isn't work, and nor is a spin that never told on the glass" {
   var world = visited()
   world.pause()
   run(edit world, Hands { spin: 1, tilt: 1 }, 2)
-  world.resume()
+  world.resume(Hands {})
   run(edit world, Hands {}, 1)
   expect not is_saved_on_leaving(world)
 }
@@ -517,4 +518,18 @@ test "a pause doesn't run out while a tool or Blow is held down" {
   world.pause()
   run(edit world, each(Hands { is_blowing: true }, Hands { is_pressing: true }), 100)
   expect world.is_paused
+}
+
+test "the shears cut once after a pause if their press is new, and not if it was held through" {
+  (is_new, paused_seconds) = (each(false, true), each(0, 1))
+  var world = with_footed_bubble()
+  run(edit world, pressing(:torch, 10), 1)
+  world.pause()
+  run(edit world, pressing(:shears, 10), paused_seconds)
+  expect world.bench.piece.is_sealed()
+
+  hands = Hands { ..pressing(:shears, 10), press_number: if is_new { 1 } else { 0 } }
+  world.resume(hands)
+  run(edit world, hands, 1)
+  expect world.bench.piece.offcuts.size == (if is_new { 1 } else { 0 })
 }
