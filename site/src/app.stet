@@ -28,7 +28,14 @@ var is_on_screen = Window.is_visible()
 var studio = World(collection: @saved.value)
 var keyboard = shortcuts.Listener()
 
-fn follow_other_tab() { @studio.restore(@saved.value) }
+// This would cut short a piece that's paused on show. Nothing can be shelved here until that's
+// over, so it's safe to wait.
+action follow_other_tab() {
+  restart if running
+
+  if @studio.is_paused and @studio.is_between_pieces { await until not @studio.is_between_pieces }
+  @studio.restore(@saved.value)
+}
 
 // A tab that was asleep may have missed another's save, and mustn't write over it.
 task catch_up {

@@ -1382,3 +1382,35 @@ test "a tap of Blow gives a whole puff, whether it ends a pause or a pause inter
   expect hollows.size == 3 and hollows[0] > 0.5
   expect hollows.all(hollow => hollow.is_near(hollows[0], 0.01))
 }
+
+test "another tab's shelving doesn't move a piece that's paused on show, and isn't lost" {
+  set_time_limit(480s)
+  (one, other) = (open_studio(), open_studio())
+  one.click("Shelve")
+  wait(1s)
+  one.click("Pause")
+  before = figures(one)
+  shelve_gathers(other, 1)
+  expect is_paused(one) and figures(one) == before
+
+  // The first of these ends the pause, and the second shelves the next gather.
+  one.click("Shelve")
+  wait(2800ms)
+  expect caption(one) == "The lump cools, and goes on the shelf."
+  wait(400ms)
+  two = saved_pieces(one)
+  one.click("Shelve")
+  expect two.size == 2 and saved_pieces(one).size == 3 and saved_pieces(one)[..2] == two
+}
+
+test "a piece that's shelved when its pause runs out doesn't write over another tab's" {
+  set_time_limit(480s)
+  (one, other) = (open_studio(), open_studio())
+  blow_for(one, 2s)
+  one.click("Pause")
+  shelve_gathers(other, 1)
+  other.close()
+  one.set_frame_rate(1)
+  wait(90s)
+  expect saved_pieces(one).map(piece => piece.form.name) == ["lump", "flask"]
+}

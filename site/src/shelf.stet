@@ -143,13 +143,12 @@ fn Vessel.step(edit self, slot: stage.Slot, seconds: F32) {
     edge.degrees = mix(edge.degrees, heat.room_degrees, 1 - (-0.4 * seconds).exp())
   }
 
-  goal = if @is_on_show() {
-    Placement { ..@held_up(), backlight: 0.8 }
-  } else {
-    Placement { ..@standing(slot.foot, slot.room, 0.6), backlight: 1 }
-  }
-
+  goal = if @is_on_show() { Placement { ..@held_up(), backlight: 0.8 } } else { @shelved_in(slot) }
   @placement = @placement.mix(goal, share)
+}
+
+fn Vessel.shelved_in(self, slot: stage.Slot) -> Placement {
+  Placement { ..@standing(slot.foot, slot.room, 0.6), backlight: 1 }
 }
 
 // The newest piece is the last.
@@ -230,5 +229,15 @@ pub fn Shelf.step(edit self, camera: Camera2d, seconds: F32) {
 
   for k in 0..@vessels.size {
     @vessels[k].step(stage.slot(k, @vessels.size, camera), seconds)
+  }
+}
+
+// Puts each piece straight in its place, unless it's on show.
+pub fn Shelf.rearrange(edit self, camera: Camera2d) {
+  claim identical(yours_in(@vessels), yours_in(old @vessels))
+
+  for k in 0..@vessels.size {
+    if @vessels[k].is_on_show() { continue }
+    @vessels[k].placement = @vessels[k].shelved_in(stage.slot(k, @vessels.size, camera))
   }
 }

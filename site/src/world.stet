@@ -60,7 +60,15 @@ pub fn World.restore(edit self, collection: Collection) {
   @shelf.step(@camera(), 60)
 }
 
-pub fn World.resize(edit self, aspect: F32) { @aspect = aspect }
+pub fn World.resize(edit self, aspect: F32) {
+  claim identical(yours_in(@shelf.vessels), yours_in(old @shelf.vessels))
+
+  if aspect == @aspect { return }
+  @aspect = aspect
+
+  // In a pause, the shelved pieces get no time to move to their new places.
+  if @is_paused { @shelf.rearrange(@camera()) }
+}
 
 pub fn World.camera(self) -> Camera2d { stage.camera(@aspect, @bench.reheating()) }
 

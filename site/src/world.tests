@@ -533,3 +533,20 @@ test "the shears cut once after a pause if their press is new, and not if it was
   run(edit world, hands, 1)
   expect world.bench.piece.offcuts.size == (if is_new { 1 } else { 0 })
 }
+
+test "if the window changes shape in a pause, the shelf follows it and the piece on show stays" {
+  var world = visited()
+  world.finish()
+  run(edit world, Hands {}, 1)
+  var unpaused = copy world
+  on_show = copy world.shelf.vessels[5]
+  world.pause()
+  world.resize(0.5)
+  unpaused.resize(0.5)
+  unpaused.wait(60)
+  expect world.shelf.vessels[5] == on_show
+  for k in 0..5 {
+    expect (world.shelf.vessels[k].placement.at - unpaused.shelf.vessels[k].placement.at).length()
+      < 0.01
+  }
+}
