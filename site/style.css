@@ -133,5 +133,8 @@ main { --cm: min(100dvh / 64, 100vw / 54); }
 @media (max-height: 500px) {
   .placard h1 { display: none; }
   .dock { grid-template-columns: 100%; }
-  .controls { flex-wrap: nowrap; justify-content: start; max-width: 100%; overflow-x: auto; }
+  .controls { flex-wrap: nowrap; max-width: 100%; }
+
+  /* Pause stays in view, since a touch that scrolled the others would take the pipe. */
+  .hand-controls { display: flex; gap: inherit; overflow-x: auto; }
 }

@@ -1414,3 +1414,13 @@ test "a piece that's shelved when its pause runs out doesn't write over another 
   wait(90s)
   expect saved_pieces(one).map(piece => piece.form.name) == ["lump", "flask"]
 }
+
+test "a phone on its side shows Pause without scrolling, and a tap leaves the gaffer the pipe" {
+  set_time_limit(480s)
+  tab = open_to_watch()
+  tab.resize(667, 375)
+  box = tab.bounding_box("Pause")
+  expect box.x + box.width <= 667 and box.y + box.height <= 375
+  tab.tap("Pause")
+  expect is_paused(tab) and tab.is_visible("Try it yourself")
+}
