@@ -194,9 +194,16 @@ pub fn Bench.withdraw(edit self, seconds: F32) {
 
 // This takes the place of `step` in a pause, where a tool can be aimed or let go, but not used.
 pub fn Bench.hold_still(edit self, hands: Hands, seconds: F32) {
+  claim @is_still_as(old self)
+
   is_pressing = @is_still_pressed_by(hands)
   @hands = Hands { ..@hands, tool: hands.tool, aim: hands.aim, is_pressing }
   @follow_press(seconds)
+}
+
+// Nothing has changed since `earlier`, but for the tool that's in hand and how it's held.
+pub spec fn Bench.is_still_as(self, earlier: Bench) -> Bool {
+  identical(self, Bench { ..earlier, hands: @hands, effort: @effort })
 }
 
 // Some tools do their work at once. The others press on the wall, and leave the rest to its flow.

@@ -102,9 +102,15 @@ pub fn World.caption(self) -> Text {
 pub fn World.forget_mishaps(edit self) { @news = News() }
 
 // Whoever has the pipe keeps it, but somebody is at the controls, so the 90 seconds start afresh.
-pub fn World.pause(edit self) { (@is_paused, @idle_seconds) = (true, 0) }
+pub fn World.pause(edit self) {
+  claim @is_paused and @is_still_as(old self)
+
+  (@is_paused, @idle_seconds) = (true, 0)
+}
 
 pub fn World.resume(edit self, hands: Hands) {
+  claim not @is_paused and @is_still_as(old self)
+
   if not @is_paused { return }
 
   // The shears only cut once the last press is seen to be over, and no step may have seen that.
@@ -117,6 +123,9 @@ pub fn World.step(edit self, hands: Hands, seconds: F32) {
   claim @scraps.size == @bench.piece.offcuts.size
   claim @shelf.keeps_yours(old @shelf)
   claim if not hands.is_pressing and not hands.is_blowing { @has_waited(old self, seconds) }
+  claim if old @is_paused {
+    @has_kept_pause(old self, seconds, hands.is_pressing or hands.is_blowing)
+  }
 
   if @is_paused {
     @hold_still(hands, seconds)
@@ -139,6 +148,7 @@ pub fn World.step(edit self, hands: Hands, seconds: F32) {
 pub fn World.wait(edit self, seconds: F32) {
   claim @shelf.keeps_yours(old @shelf)
   claim @has_waited(old self, seconds)
+  claim if old @is_paused { @has_kept_pause(old self, seconds, false) }
 
   if not @is_paused { @bench.wait(seconds) }
   @count_time(seconds)
@@ -163,6 +173,31 @@ fn World.count_time(edit self, seconds: F32) {
 spec fn World.has_waited(self, earlier: World, seconds: F32) -> Bool {
   (@gaffer is not none and not @is_paused)
     or (identical(@idle_seconds, earlier.idle_seconds + seconds) and not (@idle_seconds > 90))
+}
+
+// The piece, its pipe, the gaffer and the shelf are as they were, and no work has been done.
+spec fn World.is_still_as(self, earlier: World) -> Bool {
+  @bench.is_still_as(earlier.bench)
+    and identical(@gaffer, earlier.gaffer)
+    and identical(@shelf, earlier.shelf)
+    and identical(@news, earlier.news)
+    and @is_touched == earlier.is_touched
+    and @is_between_pieces == earlier.is_between_pieces
+}
+
+// Time only ends a pause once the 90 seconds are up. The gaffer then finds his own piece as he left
+// it, or shelves the visitor's work as it was, if there's room. `is_held` is of a tool or Blow.
+spec fn World.has_kept_pause(self, earlier: World, seconds: F32, is_held: Bool) -> Bool {
+  is_work_to_keep = earlier.is_touched
+    and not earlier.is_between_pieces
+    and yours_in(earlier.shelf.vessels).size < 7
+  waited = if is_held { 0 } else { earlier.idle_seconds }
+  (@is_paused or waited + seconds > 90)
+    and (if @is_paused or earlier.gaffer is not none {
+      @is_still_as(earlier)
+    } else {
+      not is_work_to_keep or @has_shelved(earlier)
+    })
 }
 
 fn World.work(edit self, hands: Hands, seconds: F32) {
