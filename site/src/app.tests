@@ -2,8 +2,10 @@ import json
 import shading { Vec2, vec2 }
 import test_tabs { BrowserTab, TestColor, becomes_true, css, open_blank_tab, open_tab, wait }
 import ./glass/wall
+import ./outline { Pose, outline }
 import ./shelf { Keepsake, first_shelf, second_shelf }
 import ./stage
+import ./tools { end_of, sharpest_corner, spike_length }
 
 with test_tabs
 
@@ -653,6 +655,26 @@ test "the keyboard alone can add a band of color" {
   tab.press_in("Shelve", "enter")
   cells = json.decode<Collection>(tab.stored(:local, "shelf") else "").pieces[0].cells
   expect 1 <= cells.count(cell => cell.stain.dye.r > 4) <= 4
+}
+
+test "the keyboard alone can make a stem and a smooth, flat foot" {
+  set_time_limit(480s)
+  tab = open_to_watch()
+  tab.click("Try it yourself")
+  tab.key_down("b")
+  wait(2s)
+  tab.key_up("b")
+  for _ in 0..2 { tab.press("e") }
+  hold_by_keys(tab, "1", 5s)
+  hold_by_keys(tab, "2", 5s)
+  hold_by_keys(tab, "3", 10s)
+  expect figures(tab)[2..] == ["sealed", "2,402 g", "2,402 g", "0 g"]
+
+  tab.press_in("Shelve", "enter")
+  edges = outline(saved_pieces(tab)[0].cells, Pose { at: Vec2.zero() }, wall.collar_radius)
+  expect edges.all(edge => edge.thickness < 8)
+  expect sharpest_corner(edges) < 45 and spike_length(edges) < 0.1
+  expect end_of(edges).flat_radius > 1.5
 }
 
 // ## Walking away

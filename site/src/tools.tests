@@ -1,9 +1,10 @@
+import math { pi }
 import random
 import ./bench { Bench, Hands }
 import ./gaffer { make }
 import ./glass/gather { gather }
 import ./glass/samples { even_globe, globe, width_of }
-import ./outline { place_on }
+import ./outline { Edge, place_on }
 import ./shelf { Form }
 import ./transfer { footed_bubble, hold, on_punty, pressing }
 
@@ -90,4 +91,73 @@ test "Open moves just the soft part of a wall" {
   cold = bench.piece.cells.filter(cell => cell.heat < 400_000).map(cell => (cell.glass, cell.shape))
   expect cold.size >= 3 and cold.all(it => piece.cells.any(cell => (cell.glass, cell.shape) == it))
   expect lip_of(bench) > piece.cells[27].shape.radius + 0.3
+}
+
+// ## Flatten
+
+// The sharpest corner that sticks out of the wall's outer face, in degrees.
+pub fn sharpest_corner(edges: [Edge]) -> F32 {
+  face = edges.map(edge => edge.place(1, 1))
+  var sharpest: F32 = 0
+  for k in 2..face.size {
+    (before, after) = (face[k - 1] - face[k - 2], face[k] - face[k - 1])
+    sharpest = max(sharpest, after.cross(before).atan2(after.dot(before)) * 180 / pi)
+  }
+
+  sharpest
+}
+
+// How far the two faces of the wall double back on themselves, which is drawn as a spike.
+pub fn spike_length(edges: [Edge]) -> F32 {
+  var length: F32 = 0
+  for k in 1..edges.size {
+    along = (edges[k].place(1) - edges[k - 1].place(1)).normalize_or_zero()
+    for depth in [F32(-1), F32(1)] {
+      length += max((edges[k - 1].place(1, depth) - edges[k].place(1, depth)).dot(along), 0)
+    }
+  }
+
+  length
+}
+
+// How far the glass sticks out along a level pipe, and the radius that's within 2 mm of that.
+pub data End { x: F32, flat_radius: F32 }
+
+pub fn end_of(edges: [Edge]) -> End {
+  outer_x = edges.map(edge => (edge.place(1, 1).x + edge.place(-1, 1).x) / 2)
+  x = outer_x.max() else panic("no edges")
+  rim = edges[outer_x.find_where(other => other > x - 0.2) else panic("no end")]
+  End { x, flat_radius: (rim.place(1, 1) - rim.place(-1, 1)).length() / 2 }
+}
+
+fn thickest(bench: Bench) -> F32 { bench.piece.rings().map(ring => ring.thickness).max() else 0 }
+
+// Holds a tool as the keys do, so that it moves with the glass.
+fn work(edit bench: Bench, tool: Tool, share: F32, seconds: Int, hands: Hands = Hands {}) {
+  for _ in 0..seconds * 60 {
+    aim = place_on(bench.edges(), share)
+    bench.step(Hands { ..hands, tool, aim, is_pressing: true }, 1.0 / 60.0)
+  }
+
+  bench.step(hands, 1.0 / 60.0)
+}
+
+test "a pinched knob is flattened into a smooth foot, however long the paddle is held" {
+  set_time_limit(120s)
+  share = each(F32(0.8), F32(0.84), F32(0.88))
+  var bench = Bench(gather(each(0.95, 1.05)))
+  hold(edit bench, Hands { is_blowing: true }, 2)
+  work(edit bench, :torch, share, 5)
+  work(edit bench, :jacks, share, 5)
+  knob = end_of(bench.edges())
+  for seconds in [10, 20] {
+    work(edit bench, :paddle, share, seconds)
+    expect bench.piece.is_sealed() and thickest(bench) < 8
+    expect sharpest_corner(bench.edges()) < 45 and spike_length(bench.edges()) < 0.1
+
+    // The smallest of these knobs is all but solid, so the paddle may stop short of flattening it.
+    foot = end_of(bench.edges())
+    expect foot.x < knob.x - 0.3
+    if share < 0.88 { expect foot.flat_radius > 1.4 * knob.flat_radius }
+  }
 }
