@@ -161,3 +161,66 @@ test "a pinched knob is flattened into a smooth foot, however long the paddle is
     if share < 0.88 { expect foot.flat_radius > 1.4 * knob.flat_radius }
   }
 }
+
+// A bubble that may be pinched, hung, cut or spun out, on the pipe or the punty.
+fn any_piece(edit rng: random.Rng) -> Bench {
+  var bench = Bench(gather(0.95 + F32(rng.below(11)) / 100))
+  hold(edit bench, Hands { is_blowing: true }, F32(rng.below(5)))
+  if rng.below(3) == 0 { bench = on_punty(bench, F32(rng.below(6))) }
+  for _ in 0..rng.below(4) {
+    share = 0.6 + F32(rng.below(21)) / 50
+    work(edit bench, :torch, share, rng.below(6))
+    match rng.below(6) {
+      0 => hold(edit bench, Hands { tilt: 1 }, 4)
+      1 => work(edit bench, :shears, share, 1)
+      2 => hold(edit bench, Hands { spin: 1, is_reheating: true }, 6)
+      else => work(edit bench, :jacks, share, 1 + rng.below(6))
+    }
+  }
+
+  bench
+}
+
+// The other tools and the fire can leave a rough wall too, so the paddle only answers for what's
+// worse than the piece was at first, and than it would have been if left alone.
+test "whatever the piece, and however long it's held, Flatten doesn't crumple the wall" {
+  set_time_limit(240s)
+  var rng = random.new(each(0..100)), pressed = any_piece(edit rng)
+  var left_alone = copy pressed
+  var corner = max(sharpest_corner(pressed.edges()), 45), spike = spike_length(pressed.edges())
+  hands = Hands { is_reheating: rng.below(2) == 0 }
+  for seconds in [2, 3, 5, 20] {
+    work(edit pressed, :paddle, 0.9, seconds, hands: hands)
+    hold(edit left_alone, hands, F32(seconds))
+    corner = max(corner, sharpest_corner(left_alone.edges()))
+    spike = max(spike, spike_length(left_alone.edges()))
+    expect thickest(pressed) <= max(thickest(left_alone), 8)
+    expect sharpest_corner(pressed.edges()) < corner + 15
+    expect spike_length(pressed.edges()) < spike + 0.3
+  }
+}
+
+test "a plate that's flattened on the punty through 75 seconds of reheats grows no block" {
+  set_time_limit(120s)
+  var bench = Bench(gather())
+  hold(edit bench, Hands { is_blowing: true }, each(0.5, 2.0))
+  bench = on_punty(bench, 2)
+  hold(edit bench, Hands { is_reheating: true }, 3)
+  hold(edit bench, Hands { spin: 1 }, 5)
+  var left_alone = copy bench
+  hands = Hands { is_reheating: true, spin: each(0.2, 0.6, 1.0) }
+  for _ in 0..15 {
+    work(edit bench, :paddle, 0.9, 5, hands: hands)
+    hold(edit left_alone, hands, 5)
+    expect thickest(bench) < thickest(left_alone) + 1
+  }
+}
+
+test "Flatten doesn't stop short of a round end, whatever its size" {
+  var bench = Bench(gather(each(0.95, 1.05)))
+  hold(edit bench, Hands { is_blowing: true }, F32(each(0..6)))
+  round = end_of(bench.edges())
+  work(edit bench, :paddle, 1, 4)
+  foot = end_of(bench.edges())
+  expect foot.x < round.x - 0.4 and foot.flat_radius > 1.5 * round.flat_radius
+}
