@@ -99,17 +99,53 @@ pub fn opener(rings: [Ring], edge: Size, spin: F32) -> List<Press> {
 // of the piece, and spares a wall that meets it edge on, since those would only be crushed.
 pub fn paddle(rings: [Ring]) -> List<Press> {
   (reach, widest) = (wall.reach(rings), wall.widest(rings))
+
+  // It's one stiff board, so all of it stops short if any of the wall near it would crumple.
+  var give: F32 = 1
+  for k in 1..rings.size {
+    if reach - rings[k].near.x < 1.5 { give = min(give, give_between(rings[k - 1], rings[k])) }
+  }
+
+  spread = (1 - give) * knob_crowding(rings)
   var presses = List<Press>()
   for k, ring in rings {
     contact =
       smoothstep(0.9, 0.2, reach - ring.middle().x) * smoothstep(0.3, 0.7, ring.outward().x.abs())
-    inset = smoothstep(0.9, 0.7, (ring.near.y + ring.thickness / 4) / widest)
-    presses.push(
-      Press.on_run(k, (ring.near.x - ring.far.x) * 1.1 * inset, 150 * ring.volume * contact * inset)
-    )
+    effort = give * smoothstep(0.9, 0.7, (ring.near.y + ring.thickness / 4) / widest)
+    speed = (ring.near.x - ring.far.x) * 1.1 * effort
+    presses.push(Press.on_run(k, speed, 150 * ring.volume * contact * effort))
+
+    in_knob = smoothstep(3, 0.5, reach - ring.far.x)
+    presses.push(Press.on_radius(k, 0.3 * ring.far.y * spread, 20 * ring.volume * spread * in_knob))
   }
 
   presses
+}
+
+// How hard the wall can be pressed where two rings meet. It falls from 1 to 0 as the wall comes
+// close to folding, to a sharp corner, to rising in a ridge, or to being too thick.
+fn give_between(ring: Ring, next: Ring) -> F32 {
+  (span, thickness) = ((ring.length + next.length) / 2, (ring.thickness + next.thickness) / 2)
+
+  // This is in radians, or nearly. The inner face folds once it's tighter than half the thickness.
+  bend = (next.slope - ring.slope).length()
+  smoothstep(1, 0.75, bend / span * thickness / 2) * smoothstep(0.6, 0.45, bend)
+    * smoothstep(1.5, 1, (next.thickness - ring.thickness).abs() / span)
+    * smoothstep(7, 6, thickness)
+}
+
+// This is 1 if the piece ends in a knob on a stem, whose wall is too thick for its width to lie
+// flat until it has been spread. It falls to 0 as that wall thins, long before it could tear.
+fn knob_crowding(rings: [Ring]) -> F32 {
+  reach = wall.reach(rings)
+  knob = rings.filter(ring => reach - ring.far.x < 3.5)
+  face = knob.filter(ring => reach - ring.far.x < 1.5)
+  radius = wall.widest(face)
+
+  // A stem's wall runs along the axis, where a mere point's would all slope inward.
+  stem = smoothstep(-0.35, -0.1, knob.map(ring => ring.slope.y).max() else -1)
+  narrowness = smoothstep(0.5, 0.35, radius / wall.widest(rings))
+  stem * narrowness * smoothstep(0.5, 0.9, wall.thinnest(face) / radius)
 }
 
 // Where the shears would cut if they were closed on this edge.

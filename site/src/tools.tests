@@ -154,11 +154,8 @@ test "a pinched knob is flattened into a smooth foot, however long the paddle is
     work(edit bench, :paddle, share, seconds)
     expect bench.piece.is_sealed() and thickest(bench) < 8
     expect sharpest_corner(bench.edges()) < 45 and spike_length(bench.edges()) < 0.1
-
-    // The smallest of these knobs is all but solid, so the paddle may stop short of flattening it.
     foot = end_of(bench.edges())
-    expect foot.x < knob.x - 0.3
-    if share < 0.88 { expect foot.flat_radius > 1.4 * knob.flat_radius }
+    expect foot.x < knob.x - 1 and foot.flat_radius > 2 * knob.flat_radius
   }
 }
 
