@@ -827,6 +827,67 @@ test "one yes replaces just the oldest piece, even if two tabs are asking at onc
   expect after_both.size == 7 and after_both[..6] == after_one[1..]
 }
 
+// ## Just after an answer
+
+fn open_in_window(width: Int, height: Int, is_touch_screen: Bool = false) -> BrowserTab {
+  tab = open_blank_tab()
+  tab.add_gpu()
+  if is_touch_screen { tab.add_touch_screen() }
+  tab.resize(width, height)
+  tab.visit("/")
+  tab.set_frame_rate(10)
+  tab.set_gpu_drawing(false)
+  tab
+}
+
+fn middle_of(tab: BrowserTab, target: Str) -> (F64, F64) {
+  box = tab.bounding_box(target)
+  (box.x + box.width / 2.0, box.y + box.height / 2.0)
+}
+
+// Clicks or taps whatever is at this point of the window.
+fn poke(tab: BrowserTab, at: (F64, F64), way: Way) {
+  if way == :finger {
+    tab.finger_down(css("html"), at.0, at.1)
+    tab.finger_up()
+  } else {
+    tab.point_at(css("html"), at.0, at.1)
+    tab.pointer_down()
+    tab.pointer_up()
+  }
+}
+
+fn hold_key(tab: BrowserTab, key: Str, time: Duration) {
+  tab.key_down(key)
+  wait(time)
+  tab.key_up(key)
+}
+
+test "a double click or tap on Not now keeps the piece whole, and a later one works it" {
+  set_time_limit(480s)
+  (width, height, way) = each((1280, 720, Way.mouse), (390, 800, Way.finger))
+  tab = open_in_window(width, height, is_touch_screen: way == :finger)
+  fill_shelf(tab)
+  seven = saved_pieces(tab)
+  for tool in ["Cut", "Punty"] {
+    tab.click("Gather")
+    hold_key(tab, "b", 3s)
+    tab.click(tool)
+    tab.click("Shelve")
+    not_now = middle_of(tab, "Not now")
+    if way == :finger { tab.tap("Not now") } else { tab.click("Not now") }
+    wait(150ms)
+    poke(tab, not_now, way)
+    wait(1s)
+    expect not is_asking(tab) and not is_open(tab) and figures(tab)[5] == "0 g"
+    expect saved_pieces(tab) == seven
+
+    poke(tab, not_now, way)
+    wait(200ms)
+    expect is_open(tab)
+  }
+}
+
 // ## What counts as work
 
 test "a tap on the bare room saves nothing, but a band of color does" {
