@@ -888,6 +888,44 @@ test "a double click or tap on Not now keeps the piece whole, and a later one wo
   }
 }
 
+// All that a press could change, which the passing of a moment doesn't.
+fn settings(tab: BrowserTab) -> List<Text> {
+  figures(tab)[2..]
+    + tab.texts(css(".caption button, [aria-pressed=true], .working, [aria-label=Time], dialog"))
+    + [tab.value("Spin"), tab.value("Tilt"), "{saved_pieces(tab).size}"]
+}
+
+// In the smaller window, the question lies over the controls too.
+test "for half a second after any answer, no press does anything where the question was" {
+  set_time_limit(960s)
+  (width, height, way) = each((512, 320, Way.mouse), (320, 240, Way.mouse), (320, 240, Way.finger))
+  tab = open_in_window(width, height)
+  fill_shelf(tab)
+  for asker in ["Shelve", "Watch the gaffer"] {
+    for answer in ["Not now", "escape", "Replace it"] {
+      tab.press_in("Gather", "enter")
+      tab.press("4")
+      hold_key(tab, "b", 1s)
+      tab.press_in(asker, "enter")
+      box = tab.bounding_box(css("dialog"))
+      tab.set_frame_rate(30)
+      if answer == "escape" { tab.press(answer) } else { tab.click(answer) }
+      wait(160ms)
+      before = settings(tab)
+      for across in [0.2, 0.5, 0.8] {
+        for down in [0.5, 0.8, 0.95] {
+          poke(tab, (box.x + across * box.width, box.y + down * box.height), way)
+          wait(40ms)
+          expect settings(tab) == before
+        }
+      }
+
+      tab.set_frame_rate(10)
+      if answer == "Replace it" { wait(4s) }
+    }
+  }
+}
+
 // ## What counts as work
 
 test "a tap on the bare room saves nothing, but a band of color does" {
