@@ -138,3 +138,8 @@ main { --cm: min(100dvh / 64, 100vw / 54); }
   /* Pause stays in view, since a touch that scrolled the others would take the pipe. */
   .hand-controls { display: flex; gap: inherit; overflow-x: auto; }
 }
+
+/* In a window this short, the question's answers lie over the controls. */
+@media (max-height: 19.5rem) {
+  .dock.just-answered * { pointer-events: none !important; }
+}

@@ -115,10 +115,19 @@ fn ask_for_room() -> Bool {
     is_destructive: true,
   )
 
+  ignore_second_click()
+
   // Either answer shows that somebody is still here.
   @studio.hand_to_visitor()
   if has_agreed { @studio.make_room() }
   has_agreed
+}
+
+// The rest of a double click would land on whatever the question had covered.
+action ignore_second_click() {
+  restart if running
+
+  await sleep(500ms)
 }
 
 // A question closes when the action that's waiting for its answer is stopped.
@@ -191,7 +200,7 @@ view Page() {
       aria-label="Molten glass on a blowpipe, in cross-section, beside a furnace."
       on.mount={@screen = element}
       on.pointerdown={
-        if not visitor.is_main_button(event) { return }
+        if not visitor.is_main_button(event) or ignore_second_click.running { return }
         @studio.hand_to_visitor()
         visitor.press(event)
         resume()
@@ -207,7 +216,7 @@ view Page() {
         <Readout figures={@studio.figures()}/>
         <p class="key-hint">"Q and E move a tool, and F uses it."</p>
       </div>
-      <div class="dock">
+      <div class="dock" class.just-answered={ignore_second_click.running}>
         <p class="caption">
           <span role="status">{@studio.caption()}</span>
           if @studio.gaffer is none {
