@@ -1545,3 +1545,86 @@ test "a phone on its side shows Pause without scrolling, and a tap leaves the ga
   tab.tap("Pause")
   expect is_paused(tab) and tab.is_visible("Try it yourself")
 }
+
+// ## Which piece a press is for
+
+fn is_whole_gather(tab: BrowserTab) -> Bool {
+  figures(tab)[2..] == ["sealed", "2,402 g", "2,402 g", "0 g"]
+}
+
+test "Cut or Punty that's held through Gather or Shelve spares the next gather, until a new press" {
+  set_time_limit(480s)
+  tab = open_studio()
+  for (tool, button, before, after) in [("Cut", "Gather", 500ms, 2s), ("Punty", "Shelve", 2s, 6s)] {
+    tab.click("Gather")
+    hold_key(tab, "b", 2s)
+    tab.click(tool)
+    tab.key_down("f")
+    wait(before)
+    expect is_open(tab)
+    tab.click(button)
+    wait(after)
+    expect is_whole_gather(tab)
+
+    tab.key_up("f")
+    tab.press("f")
+    wait(200ms)
+    expect is_open(tab)
+  }
+}
+
+test "Blow and the torch go on working the next gather for as long as they're held" {
+  set_time_limit(480s)
+  tab = open_studio()
+  tab.key_down("b")
+  wait(200ms)
+  tab.click("Gather")
+  wait(2s)
+  expect is_blowing(tab)
+  tab.key_up("b")
+  tab.click("Shelve")
+  expect caption(tab) == "The flask cools, and goes on the shelf."
+
+  tab.key_down("f")
+  wait(7s)
+  expect is_whole_gather(tab) and hottest(tab) > 1150
+}
+
+test "a press of Cut counts even in the frame that another ends, but picking it up doesn't" {
+  set_time_limit(480s)
+  tab = open_studio()
+  hold_key(tab, "b", 2s)
+  tab.key_down("f")
+  wait(500ms)
+  tab.press("4")
+  wait(500ms)
+  expect not is_open(tab)
+
+  tab.key_up("f")
+  tab.key_down("f")
+  wait(100ms)
+  weights = tab.texts(css(".weight"))
+  wait(1s)
+  expect is_open(tab) and tab.texts(css(".weight")) == weights
+}
+
+test "a puff isn't blown into the next gather, paused or not, so nothing is saved" {
+  set_time_limit(480s)
+  tab = open_studio()
+  tab.click("Blow")
+  wait(200ms)
+  if each(true, false) {
+    tab.press("p")
+    wait(20s)
+  }
+
+  tab.click("Gather")
+  for _ in 0..6 {
+    expect not is_blowing(tab)
+    wait(100ms)
+  }
+
+  tab.set_frame_rate(1)
+  wait(100s)
+  expect is_gaffer_at_work(tab) and saved_pieces(tab).is_empty()
+}
