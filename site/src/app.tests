@@ -1573,6 +1573,65 @@ test "Cut or Punty that's held through Gather or Shelve spares the next gather, 
   }
 }
 
+// Something that a visitor starts on one piece, which could outlast it.
+type Leftover = held_cut | held_punty | cut_held_through_a_click | tap_of_cut | tap_of_torch | puff
+
+fn begin(tab: BrowserTab, leftover: Leftover) {
+  tab.press(match leftover {
+    :held_punty => "5"
+    :tap_of_torch => "1"
+    else => "4"
+  })
+
+  match leftover {
+    :held_cut | :held_punty | :cut_held_through_a_click => tab.key_down("f")
+    :tap_of_cut | :tap_of_torch => tab.press("f")
+    :puff => tab.press("b")
+  }
+}
+
+type Ending = gather | gather_in_pause | end_of_show | gaffer
+
+// No frame comes between the press and the button, so the old piece may never have felt it.
+test "whatever was begun on one piece, and however that piece goes, the next is left unworked" {
+  set_time_limit(960s)
+  (tab, ending) = (open_studio(), each(Ending.all))
+  for leftover in Leftover.all {
+    tab.store(:local, "shelf", none)
+    if ending == :end_of_show {
+      tab.click("Shelve")
+      wait(3900ms)
+    }
+
+    begin(tab, leftover)
+    if ending == :gather_in_pause { tab.press("p") }
+    if ending is :gather | :gather_in_pause { tab.click("Gather") }
+    if ending == :gaffer {
+      tab.click("Watch the gaffer")
+      tab.press("4")
+    }
+
+    wait(1s)
+    if leftover == :cut_held_through_a_click {
+      point_at(tab, vec2(40, 2))
+      tab.pointer_down()
+      tab.pointer_up()
+      wait(200ms)
+      tab.key_repeat("f")
+      wait(200ms)
+    }
+
+    expect not is_open(tab) and not caption(tab).ends_with("goes on the shelf.")
+
+    // The gaffer would shelve anything that had been worked.
+    before = saved_pieces(tab)
+    tab.click("Watch the gaffer")
+    expect saved_pieces(tab) == before
+    if leftover is :held_cut | :held_punty | :cut_held_through_a_click { tab.key_up("f") }
+    tab.click("Try it yourself")
+  }
+}
+
 test "Blow and the torch go on working the next gather for as long as they're held" {
   set_time_limit(480s)
   tab = open_studio()

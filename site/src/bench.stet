@@ -21,11 +21,13 @@ const lung_pascals: F32 = 3000
 
 // `spin` and `tilt` run from 0 to 1. `aim` is where the tool is held, if it's been picked up.
 // `press_number` tells one press from the next, even if no step comes between them.
+// `pressed_piece` is the number of the piece that was there when the press began, if that's known.
 pub data Hands {
   tool: Tool = :torch,
   aim: Vec2? = none,
   is_pressing: Bool = false,
   press_number: Int = 0,
+  pressed_piece: Int? = 0,
   spin: F32 = rolling_spin,
   tilt: F32 = 0.0,
   is_blowing: Bool = false,
@@ -37,8 +39,10 @@ pub data Hands {
 // `lift` is how far the pipe has been raised, to keep the glass off the floor.
 // `mishap` is how the latest step lost glass, if it did and no tool was the cause.
 // `transfer` lasts for as long as the piece is seen being turned onto the punty.
+// `piece_number` tells this piece from those that came before it.
 pub type Bench {
   pub readonly piece: Piece,
+  pub readonly piece_number: Int = 0,
   pub readonly hands: Hands = Hands {},
   pub readonly spin: F32 = rolling_spin,
   pub readonly breath: F32 = 0.0,
@@ -57,8 +61,11 @@ pub fn Bench.new(take piece: Piece, withdrawn: F32 = 0) -> Bench { Bench { piece
 
 // A fresh gather, on its way in. A press of the punty that's still held mustn't take this one too.
 pub fn Bench.next(self, take piece: Piece) -> Bench {
+  claim result.piece_number > @piece_number
+
   is_held = @hands.tool == :punty and @hands.is_pressing
-  Bench { piece, hands: if is_held { @hands } else { Hands {} }, withdrawn: 1 }
+  hands = if is_held { @hands } else { Hands {} }
+  Bench { piece, piece_number: @piece_number + 1, hands, withdrawn: 1 }
 }
 
 // How far the piece is on its way to the furnace, from 0 to 1.
@@ -80,8 +87,8 @@ pub fn Bench.edges(self) -> List<Edge> { outline(@piece.cells, @pose(), @piece.h
 
 // Anything is work but rolling the pipe, holding a tool, or pressing it out of reach of the glass.
 pub fn Bench.is_worked_by(self, hands: Hands) -> Bool {
-  Hands { tool, aim, is_pressing, press_number, .. } = hands
-  hands != Hands { tool, aim, is_pressing, press_number } or @is_pressed_by(hands)
+  Hands { tool, aim, is_pressing, press_number, pressed_piece, .. } = hands
+  hands != Hands { tool, aim, is_pressing, press_number, pressed_piece } or @is_pressed_by(hands)
 }
 
 // These hands are still making the press that they made in the last step.
@@ -94,7 +101,23 @@ pub fn Bench.is_pressed_by(self, hands: Hands) -> Bool {
 }
 
 pub fn Bench.step(edit self, hands: Hands, seconds: F32) {
-  claim @piece.comes_from(old @piece)
+  claim @piece.comes_from(old @piece) and @piece_number == old @piece_number
+
+  // Only a new press that began on this very piece can cut it or take it onto the punty.
+  spec is_own_new_press = hands.is_pressing
+    and hands.pressed_piece == old @piece_number
+    and not old (@hands.is_pressing and @hands.press_number == hands.press_number)
+  claim if not is_own_new_press {
+    @piece.holder == old @piece.holder
+      and (@mishap is not none or @piece.offcuts.size == old @piece.offcuts.size)
+  }
+
+  // And such a press of the shears always cuts, if it's in reach and there's more than a stub.
+  claim if is_own_new_press and hands.tool == :shears and hands.aim is some(aim) {
+    if old (@transfer is none and @piece.cells.size > 4 and tools.grip(@edges(), aim) is not none) {
+      @piece.offcuts.size > old @piece.offcuts.size
+    }
+  }
 
   // Whatever is cold once it has had this step's heat stays as it is, on the pipe or in an offcut.
   spec ready = prepared(old self, hands, seconds).0.piece
