@@ -183,7 +183,7 @@ fn hear_key(event: KeyEvent) {
   }
 
   @studio.hand_to_visitor()
-  visitor.obey(order, :key(event.code), @studio)
+  visitor.obey(order, event, @studio)
   if order is :use_tool | :blow | :reheat and not event.repeat { resume() }
 }
 
@@ -202,7 +202,7 @@ view Page() {
       on.pointerdown={
         if not visitor.is_main_button(event) or ignore_second_click.running { return }
         @studio.hand_to_visitor()
-        visitor.press(event)
+        visitor.press(event, @studio.bench.piece_number)
         resume()
       }
       on.pointermove={visitor.point(event)}
@@ -233,6 +233,7 @@ view Page() {
             hands={
               if @studio.gaffer is none { visitor.hands(@studio) } else { @studio.bench.hands }
             }
+            piece_number={@studio.bench.piece_number}
             on.work={resume()}
             on.finish={finish()}
             on.start_over={start_over()}

@@ -59,13 +59,11 @@ pub type Bench {
 
 pub fn Bench.new(take piece: Piece, withdrawn: F32 = 0) -> Bench { Bench { piece, withdrawn } }
 
-// A fresh gather, on its way in. A press of the punty that's still held mustn't take this one too.
+// A fresh gather, on its way in.
 pub fn Bench.next(self, take piece: Piece) -> Bench {
   claim result.piece_number > @piece_number
 
-  is_held = @hands.tool == :punty and @hands.is_pressing
-  hands = if is_held { @hands } else { Hands {} }
-  Bench { piece, piece_number: @piece_number + 1, hands, withdrawn: 1 }
+  Bench { piece, piece_number: @piece_number + 1, withdrawn: 1 }
 }
 
 // How far the piece is on its way to the furnace, from 0 to 1.
@@ -96,7 +94,13 @@ pub fn Bench.is_still_pressed_by(self, hands: Hands) -> Bool {
   @hands.is_pressing and hands.is_pressing and hands.press_number == @hands.press_number
 }
 
+// The shears and the punty act once for a press, on the piece that was there when it began.
+fn Bench.is_newly_pressed_by(self, hands: Hands) -> Bool {
+  hands.is_pressing and hands.pressed_piece == @piece_number and not @is_still_pressed_by(hands)
+}
+
 pub fn Bench.is_pressed_by(self, hands: Hands) -> Bool {
+  if hands.tool is :shears | :punty and hands.pressed_piece != @piece_number { return false }
   hands.is_pressing and hands.aim is some(aim) and hands.tool.reaches(@edges(), aim)
 }
 
@@ -163,7 +167,7 @@ pub fn Bench.step(edit self, hands: Hands, seconds: F32) {
 
 // Where the piece breaks from the pipe, if these hands have just pressed the punty on it.
 fn Bench.punty_line(self, hands: Hands) -> Size? {
-  if hands.tool != :punty or not hands.is_pressing or @is_still_pressed_by(hands) { return none }
+  if hands.tool != :punty or not @is_newly_pressed_by(hands) { return none }
   tools.breaking_line(@piece, try tools.grip(@edges(), try hands.aim))
 }
 
@@ -244,7 +248,7 @@ fn Bench.use_tool(edit self, hands: Hands, seconds: F32) -> List<Press> {
     :paddle => return tools.paddle(@piece.rings())
     :opener => if not @piece.is_sealed() { return tools.opener(@piece.rings(), edge, @spin) }
     :shears => {
-      is_new_press = not @hands.is_pressing
+      is_new_press = @is_newly_pressed_by(hands)
       if is_new_press and tools.cutting_line(@piece, edge) is some(keep) { @piece.cut(keep) }
     }
 

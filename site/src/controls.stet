@@ -27,8 +27,9 @@ pub view Controls(is_paused: Bool, on.pause_or_resume, children: view()) {
   </div>
 }
 
-// `hands` is what's being done to the piece now, and `on.work` hears each press of Blow or Reheat.
-pub view HandControls(hands: Hands, on.work, on.finish, on.start_over, ...div) {
+// `hands` is what's being done now to the piece of this number, and `on.work` hears each press of
+// Blow or Reheat.
+pub view HandControls(hands: Hands, piece_number: Int, on.work, on.finish, on.start_over, ...div) {
   <div class="hand-controls" role="presentation" ...>
     <div role="group" aria-label="Tools">
       <ToolButton
@@ -81,7 +82,7 @@ pub view HandControls(hands: Hands, on.work, on.finish, on.start_over, ...div) {
       />
     </div>
     <Swatches held={hands.tool}/>
-    <PipeControls hands={hands} on.work={on.work()}/>
+    <PipeControls hands={hands} piece_number={piece_number} on.work={on.work()}/>
     <div role="group" aria-label="Piece">
       <button class="ghost" data-tip="Cool it and put it on the shelf" on.click={on.finish()}>
         <Icon name={icons.amphora}/>"Shelve"
@@ -115,7 +116,7 @@ view Swatches(held: Tool) {
   </div>
 }
 
-view PipeControls(hands: Hands, on.work) {
+view PipeControls(hands: Hands, piece_number: Int, on.work) {
   <div role="group" aria-label="Pipe">
     <button
       class="primary"
@@ -124,14 +125,14 @@ view PipeControls(hands: Hands, on.work) {
       class.working={hands.is_blowing}
       on.pointerdown={
         if not visitor.is_main_button(event) { return }
-        visitor.blow(:pointer(event.id))
+        visitor.blow(:pointer(event.id), piece_number)
         on.work()
       }
       on.pointerleave={visitor.lift(:pointer(event.id))}
       on.click={
         // A pointer has had its puff already, so this is only for Enter and the space bar.
         if event.click_count != 0 { return }
-        visitor.puff()
+        visitor.puff(piece_number)
         on.work()
       }
     >

@@ -37,7 +37,7 @@ pub fn Gaffer.work(edit self, bench: Bench, seconds: F32) -> Hands {
 }
 
 fn hands_for(move: Move, elapsed: F32, bench: Bench) -> Hands {
-  hands = Hands { spin: move.spin, tilt: move.tilt }
+  hands = Hands { spin: move.spin, tilt: move.tilt, pressed_piece: bench.piece_number }
   match move.act {
     :turn => hands
     :blow => Hands { ..hands, is_blowing: true }

@@ -18,6 +18,10 @@ var on_tool: Finger? = none
 var has_left = false
 var press_number = 0
 
+// The numbers of the pieces that were there when the latest press and the latest puff began.
+var pressed_piece: Int? = none
+var puffed_piece = 0
+
 // The keys hold the tool where this percentage of the glass is between it and the pipe.
 var along = 80
 var is_aiming_by_keys = false
@@ -58,11 +62,11 @@ pub fn point(event: PointerEvent) {
   @pointer = vec2(F32(event.x / max(event.width, 1.0)), F32(event.y / max(event.height, 1.0)))
 }
 
-pub fn press(event: PointerEvent) {
+pub fn press(event: PointerEvent, piece_number: Int) {
   if is_second_pointer(event) { return }
   point(event)
   @on_tool = :pointer(event.id)
-  tap()
+  tap(piece_number)
 }
 
 pub fn leave(event: PointerEvent) {
@@ -84,10 +88,11 @@ task lift_on_blur {
 }
 
 // A tap can begin and end between two frames, so each press counts for a little while.
-action tap() {
+action tap(piece_number: Int?) {
   restart if running
 
   @press_number += 1
+  @pressed_piece = piece_number
   await sleep(150ms)
 }
 
@@ -108,15 +113,16 @@ pub fn stand_back() {
 }
 
 // Blowing lasts as long as its button is held, and even the quickest press gives a whole puff.
-pub fn blow(finger: Finger) {
+pub fn blow(finger: Finger, piece_number: Int) {
   if @on_blow.has(finger) { return }
   @on_blow.add(finger)
-  puff()
+  puff(piece_number)
 }
 
-pub action puff() {
+pub action puff(piece_number: Int) {
   restart if running
 
+  @puffed_piece = piece_number
   await sleep_unpaused(550ms)
 }
 
@@ -133,20 +139,22 @@ fn move_tool(change: Int) {
 }
 
 // A tool that's already at the glass is used where it's seen, even if the pointer put it there.
-fn use_tool(finger: Finger, studio: World) {
+fn use_tool(key: KeyEvent, studio: World) {
   if @on_tool is not none { return }
   is_at_glass = aim(studio) is some(at) and tools.grip(studio.bench.edges(), at) is not none
   if not is_at_glass { @is_aiming_by_keys = true }
-  @on_tool = finger
-  tap()
+  @on_tool = :key(key.code)
+
+  // A key that's repeating went down earlier, perhaps on another piece.
+  tap(if key.repeat { none } else { studio.bench.piece_number })
 }
 
-pub fn obey(order: Order, finger: Finger, studio: World) {
+pub fn obey(order: Order, key: KeyEvent, studio: World) {
   match order {
     :pick_up(chosen) => pick_up(chosen)
     :move_tool(change) => move_tool(change)
-    :use_tool => use_tool(finger, studio)
-    :blow => blow(finger)
+    :use_tool => use_tool(key, studio)
+    :blow => blow(:key(key.code), studio.bench.piece_number)
     :reheat => reheat()
     :spin(change) => set_spin(@spin + change)
     :tilt(change) => set_tilt(@tilt + change)
@@ -166,16 +174,20 @@ fn aim(studio: World) -> Vec2? {
 }
 
 pub fn hands(studio: World) -> Hands {
+  // What's really held goes on to the next piece, but what's left of a tap or a puff doesn't.
+  is_tapping = tap.running and @pressed_piece == studio.bench.piece_number
+  is_puffing = puff.running and @puffed_piece == studio.bench.piece_number
   Hands {
     tool: @tool,
     aim: aim(studio),
-    is_pressing: @on_tool is not none or tap.running,
+    is_pressing: @on_tool is not none or is_tapping,
     press_number: @press_number,
+    pressed_piece: @pressed_piece,
     spin: F32(@spin) / 100,
     tilt: F32(@tilt) / 100,
 
     // A puff that's waiting out a pause mustn't pass for a held Blow, which keeps the gaffer away.
-    is_blowing: not @on_blow.is_empty() or (puff.running and not studio.is_paused),
+    is_blowing: not @on_blow.is_empty() or (is_puffing and not studio.is_paused),
     is_reheating: reheat.running,
   }
 }
