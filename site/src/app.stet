@@ -139,7 +139,7 @@ fn drop_question() {
 action finish() {
   skip if running
 
-  resume()
+  @studio.resume()
   @studio.hand_to_visitor()
   @studio.forget_mishaps()
   if @studio.needs_room() and not await ask_for_room() { return }
@@ -150,7 +150,7 @@ action finish() {
 action watch_gaffer() {
   skip if running
 
-  resume()
+  @studio.resume()
   if @studio.gaffer_needs_room() {
     // The question gets a whole 90 seconds, however long the pipe had been left.
     @studio.hand_to_visitor()
@@ -161,16 +161,14 @@ action watch_gaffer() {
 }
 
 fn start_over() {
-  resume()
+  @studio.resume()
   @studio.hand_to_visitor()
   @studio.start_over()
   visitor.steady_pipe()
 }
 
-fn resume() { @studio.resume(visitor.hands(@studio)) }
-
 fn pause_or_resume() {
-  if @studio.is_paused { resume() } else { @studio.pause() }
+  if @studio.is_paused { @studio.resume() } else { @studio.pause() }
 }
 
 fn hear_key(event: KeyEvent) {
@@ -184,7 +182,7 @@ fn hear_key(event: KeyEvent) {
 
   @studio.hand_to_visitor()
   visitor.obey(order, event, @studio)
-  if order is :use_tool | :blow | :reheat and not event.repeat { resume() }
+  if order is :use_tool | :blow | :reheat and not event.repeat { @studio.resume() }
 }
 
 view Page() {
@@ -203,7 +201,7 @@ view Page() {
         if not visitor.is_main_button(event) or ignore_second_click.running { return }
         @studio.hand_to_visitor()
         visitor.press(event, @studio.bench.piece_number)
-        resume()
+        @studio.resume()
       }
       on.pointermove={visitor.point(event)}
       on.pointerleave={visitor.leave(event)}
@@ -234,7 +232,7 @@ view Page() {
               if @studio.gaffer is none { visitor.hands(@studio) } else { @studio.bench.hands }
             }
             piece_number={@studio.bench.piece_number}
-            on.work={resume()}
+            on.work={@studio.resume()}
             on.finish={finish()}
             on.start_over={start_over()}
           />

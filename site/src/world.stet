@@ -108,14 +108,10 @@ pub fn World.pause(edit self) {
   (@is_paused, @idle_seconds) = (true, 0)
 }
 
-pub fn World.resume(edit self, hands: Hands) {
+pub fn World.resume(edit self) {
   claim not @is_paused and @is_still_as(old self)
 
-  if not @is_paused { return }
-
-  // The shears only cut once the last press is seen to be over, and no step may have seen that.
-  @hold_still(hands, 0)
-  (@is_paused, @idle_seconds) = (false, 0)
+  if @is_paused { (@is_paused, @idle_seconds) = (false, 0) }
 }
 
 // `hands` are the visitor's, and count for nothing while the gaffer has the pipe.

@@ -470,7 +470,8 @@ test "whatever the hands do in a pause, the studio goes on as if there had been 
     }
 
     // The advice goes by the tool, so the visitor picks up the one that they had.
-    paused.resume(busy.bench.hands)
+    run(edit paused, busy.bench.hands, 1)
+    paused.resume()
     for _ in 0..150 {
       paused.step(Hands {}, 1.0 / 30.0)
       unpaused.step(Hands {}, 1.0 / 30.0)
@@ -485,7 +486,7 @@ test "a pause isn't work, and nor is a spin that never told on the glass" {
   var world = visited()
   world.pause()
   run(edit world, Hands { spin: 1, tilt: 1 }, 2)
-  world.resume(Hands {})
+  world.resume()
   run(edit world, Hands {}, 1)
   expect not is_saved_on_leaving(world)
 }
@@ -529,7 +530,7 @@ test "the shears cut once after a pause if their press is new, and not if it was
   expect world.bench.piece.is_sealed()
 
   hands = Hands { ..pressing(:shears, 10), press_number: if is_new { 1 } else { 0 } }
-  world.resume(hands)
+  world.resume()
   run(edit world, hands, 1)
   expect world.bench.piece.offcuts.size == (if is_new { 1 } else { 0 })
 }
