@@ -1687,3 +1687,51 @@ test "a puff isn't blown into the next gather, paused or not, so nothing is save
   wait(100s)
   expect is_gaffer_at_work(tab) and saved_pieces(tab).is_empty()
 }
+
+// ## A second finger
+
+fn touch(tab: BrowserTab, target: Str, finger: Int) {
+  box = tab.bounding_box(target)
+  tab.finger_down(target, box.width / 2.0, box.height / 2.0, finger: finger)
+}
+
+fn tap_with(tab: BrowserTab, target: Str, finger: Int) {
+  touch(tab, target, finger)
+  tab.finger_up(finger: finger)
+}
+
+test "one finger can pause and resume while another holds Blow" {
+  set_time_limit(480s)
+  tab = open_in_window(1024, 768, is_touch_screen: true)
+  touch(tab, "Blow", 1)
+  wait(1s)
+  tap_with(tab, "Pause", 2)
+  before = figures(tab)
+  wait(2s)
+  expect is_paused(tab) and figures(tab) == before and is_blowing(tab)
+
+  tap_with(tab, "Resume", 2)
+  wait(1s)
+  expect not is_paused(tab) and figures(tab)[1] != before[1]
+
+  // The finger on Blow had its press as it went down, so lifting it isn't another.
+  tap_with(tab, "Pause", 2)
+  tab.finger_up()
+  expect is_paused(tab)
+  tab.tap("Resume")
+  expect not is_paused(tab)
+  tab.tap("Pause")
+  wait(1s)
+  expect is_paused(tab)
+}
+
+test "one finger can shelve the piece that another is torching" {
+  set_time_limit(480s)
+  tab = open_in_window(390, 800, is_touch_screen: true)
+  tab.finger_down(css("canvas"), 160.0, 414.0)
+  wait(1s)
+  tap_with(tab, "Shelve", 2)
+  wait(6s)
+  tab.finger_up()
+  expect saved_pieces(tab).size == 1
+}
