@@ -8,6 +8,7 @@ import widgets/shortcuts
 import widgets/tooltips { Tooltips }
 import ./controls { Controls, HandControls }
 import ./draw/scene
+import ./fingers
 import ./keys
 import ./readout { Readout }
 import ./shelf { Collection, Shelf }
@@ -188,6 +189,7 @@ fn hear_key(event: KeyEvent) {
 view Page() {
   <main
     class="dark"
+    on.mount={fingers.listen()}
     on.keydown={hear_key(event)}
     on.keyup={visitor.lift(:key(event.code))}
     on.pointerup={visitor.lift(:pointer(event.id))}

@@ -830,8 +830,13 @@ test "one yes replaces just the oldest piece, even if two tabs are asking at onc
 
 // ## Just after an answer
 
-fn open_in_window(width: Int, height: Int, is_touch_screen: Bool = false) -> BrowserTab {
-  tab = open_blank_tab()
+fn open_in_window(
+  width: Int,
+  height: Int,
+  is_touch_screen: Bool = false,
+  browser: Str = "tab",
+) -> BrowserTab {
+  tab = open_blank_tab(browser: browser)
   tab.add_gpu()
   if is_touch_screen { tab.add_touch_screen() }
   tab.resize(width, height)
@@ -1741,7 +1746,7 @@ test "one finger can shelve the piece that another is torching" {
 test "every button takes a tap beside another finger just as it takes a click" {
   set_time_limit(960s)
   is_tap_first = each(false, true)
-  (tapped, clicked) = (open_in_window(390, 800), open_in_window(390, 800))
+  (tapped, clicked) = (open_in_window(390, 800), open_in_window(390, 800, browser: "other"))
   for either in [tapped, clicked] { either.click("Try it yourself") }
   labels = tapped.texts(css(".controls button:not(.swatch)")) + Color.all.map(color => color.label)
   asked: List<Text> = ["Shelve", "Not now", "Watch the gaffer", "Replace it", "Try it yourself"]
@@ -1751,8 +1756,8 @@ test "every button takes a tap beside another finger just as it takes a click" {
       for either in [tapped, clicked] { fill_shelf(either) }
     }
 
-    // The other finger rests on the question, if it's up, and otherwise between two controls.
-    rest = css(if is_asking(tapped) { "dialog" } else { "[aria-label=Piece]" })
+    // The other finger rests on the question, if it's up, and otherwise just beside Pause.
+    rest = css(if is_asking(tapped) { "dialog" } else { "[aria-label=Time]" })
     if is_tap_first { touch(tapped, label, 2) }
     tapped.finger_down(rest, 20.0, 1.5)
     if not is_tap_first { touch(tapped, label, 2) }
