@@ -1800,3 +1800,33 @@ test "a finger that was resting on a button doesn't press it from behind the que
   tab.finger_up()
   expect is_asking(tab) and figures(tab)[3] == "2,189 g"
 }
+
+// ## The controls' scrollbar
+
+// A test's tab draws no scrollbar. A press on one goes to the box that scrolls, and so does a press
+// in the gap between two groups of controls, which stands in for it here.
+fn drag_on_scroller(tab: BrowserTab) {
+  (tools, scroller) = (tab.bounding_box(css("[aria-label=Tools]")), css(".hand-controls"))
+  (x, y) = (tools.x + tools.width + 1.5, tools.y + tools.height - 2.0)
+  expect tab.overflows_horizontally(scroller)
+  tab.point_at(css("html"), x, y)
+  tab.pointer_down()
+  tab.point_at(css("html"), x + 80.0, y)
+  wait(200ms)
+  tab.pointer_up()
+}
+
+test "a drag on the box that scrolls the controls leaves a bubble paused and sealed" {
+  set_time_limit(480s)
+  tab = open_in_window(683, 330)
+  tab.click("Try it yourself")
+  hold_key(tab, "b", 3s)
+  tab.click("Cut")
+  tab.click("Pause")
+  drag_on_scroller(tab)
+  tab.scroll_by("Cut", 300.0, 0.0)
+  wait(200ms)
+  gather = tab.bounding_box("Gather")
+  expect gather.x + gather.width <= tab.bounding_box("Pause").x
+  expect is_paused(tab) and is_whole_gather(tab)
+}
