@@ -1813,6 +1813,7 @@ fn drag_on_scroller(tab: BrowserTab) {
   tab.pointer_down()
   tab.point_at(css("html"), x + 80.0, y)
   wait(200ms)
+  tab.point_at(css("html"), x, y)
   tab.pointer_up()
 }
 
@@ -1829,4 +1830,29 @@ test "a drag on the box that scrolls the controls leaves a bubble paused and sea
   gather = tab.bounding_box("Gather")
   expect gather.x + gather.width <= tab.bounding_box("Pause").x
   expect is_paused(tab) and is_whole_gather(tab)
+}
+
+test "no press along the foot of the controls that scroll reaches the glass" {
+  set_time_limit(480s)
+  tab = open_studio()
+  tab.click("Cut")
+  tab.click("Pause")
+  before = settings(tab)
+  for (width, height) in [(683, 330), (320, 480)] {
+    tab.resize(width, height)
+    box = tab.bounding_box(css(".hand-controls"))
+    for x in 1..box.width.to_int_clamped() by 12 {
+      poke(tab, (box.x + F64(x), box.y + box.height - 1.0), :mouse)
+      expect is_paused(tab)
+    }
+  }
+
+  expect settings(tab) == before
+}
+
+test "a press on the box that scrolls the controls leaves the gaffer the pipe" {
+  set_time_limit(480s)
+  tab = open_in_window(683, 330)
+  drag_on_scroller(tab)
+  expect is_gaffer_at_work(tab)
 }
