@@ -136,7 +136,7 @@ main { --cm: min(100dvh / 64, 100vw / 54); }
   .controls { flex-wrap: nowrap; max-width: 100%; }
 
   /* Pause stays in view, since a touch that scrolled the others would take the pipe. */
-  .hand-controls { display: flex; gap: inherit; overflow-x: auto; }
+  .hand-controls { display: flex; gap: inherit; overflow-x: auto; pointer-events: auto; }
 }
 
 /* In a window this short, the question's answers lie over the controls. */

@@ -172,6 +172,11 @@ fn pause_or_resume() {
   if @studio.is_paused { @studio.resume() } else { @studio.pause() }
 }
 
+// A press on the box that holds the controls is on its scrollbar, or between them.
+fn press_controls(event: PointerEvent) {
+  if not event.target_is_self { @studio.hand_to_visitor() }
+}
+
 fn hear_key(event: KeyEvent) {
   // Enter clicks a button again for as long as it's held, which would pass for a new press.
   if @studio.is_paused and event.repeat and event.key == "Enter" { event.prevent_default() }
@@ -227,8 +232,8 @@ view Page() {
         </p>
         <Controls is_paused={@studio.is_paused} on.pause_or_resume={pause_or_resume()}>
           <HandControls
-            on.pointerdown={@studio.hand_to_visitor()}
-            on.click={@studio.hand_to_visitor()}
+            on.pointerdown={press_controls(event)}
+            on.click={press_controls(event)}
             on.input={@studio.hand_to_visitor()}
             hands={
               if @studio.gaffer is none { visitor.hands(@studio) } else { @studio.bench.hands }

@@ -1828,7 +1828,7 @@ test "a drag on the box that scrolls the controls leaves a bubble paused and sea
   tab.scroll_by("Cut", 300.0, 0.0)
   wait(200ms)
   gather = tab.bounding_box("Gather")
-  expect gather.x + gather.width <= tab.bounding_box("Pause").x
+  expect gather.x + gather.width <= tab.bounding_box("Resume").x
   expect is_paused(tab) and is_whole_gather(tab)
 }
 
