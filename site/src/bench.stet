@@ -107,22 +107,6 @@ pub fn Bench.is_pressed_by(self, hands: Hands) -> Bool {
 pub fn Bench.step(edit self, hands: Hands, seconds: F32) {
   claim @piece.comes_from(old @piece) and @piece_number == old @piece_number
 
-  // Only a new press that began on this very piece can cut it or take it onto the punty.
-  spec is_own_new_press = hands.is_pressing
-    and hands.pressed_piece == old @piece_number
-    and not old (@hands.is_pressing and @hands.press_number == hands.press_number)
-  claim if not is_own_new_press {
-    @piece.holder == old @piece.holder
-      and (@mishap is not none or @piece.offcuts.size == old @piece.offcuts.size)
-  }
-
-  // And such a press of the shears always cuts, if it's in reach and there's more than a stub.
-  claim if is_own_new_press and hands.tool == :shears and hands.aim is some(aim) {
-    if old (@transfer is none and @piece.cells.size > 4 and tools.grip(@edges(), aim) is not none) {
-      @piece.offcuts.size > old @piece.offcuts.size
-    }
-  }
-
   // Whatever is cold once it has had this step's heat stays as it is, on the pipe or in an offcut.
   spec ready = prepared(old self, hands, seconds).0.piece
   claim only_heated_or_colored(old @piece.cells, ready.mended(old @piece))
@@ -138,6 +122,21 @@ pub fn Bench.step(edit self, hands: Hands, seconds: F32) {
         cold_cells(@piece.mended(ready), @piece.holder),
         cold_cells(ready.cells, ready.holder),
       )
+  }
+
+  // Only a new press that began on this very piece can cut it or take it onto the punty.
+  spec is_own_new_press = hands.is_pressing
+    and hands.pressed_piece == old @piece_number
+    and not old (@hands.is_pressing and @hands.press_number == hands.press_number)
+  claim if not is_own_new_press {
+    @piece.holder == old @piece.holder and ready.offcuts.size == old @piece.offcuts.size
+  }
+
+  // And such a press of the shears always cuts, if it's in reach and there's more than a stub.
+  claim if is_own_new_press and hands.tool == :shears and hands.aim is some(aim) {
+    if old (@transfer is none and @piece.cells.size > 4 and tools.grip(@edges(), aim) is not none) {
+      ready.offcuts.size > old @piece.offcuts.size
+    }
   }
 
   // While it's being turned, nothing changes but its heat.

@@ -297,6 +297,8 @@ pub fn World.start_over(edit self) {
 }
 
 fn World.gather_afresh(edit self) {
+  claim @bench.piece_number > old @bench.piece_number
+
   if @gaffer is not none {
     @recipe_number += 1
     @gaffer = Gaffer(@recipe_number)
