@@ -1,7 +1,7 @@
 // A line of advice for the visitor, which says why the glass isn't answering or what to try next.
-import ./bench { Hands }
 import ./glass/piece { Piece }
 import ./glass/wall
+import ./hands { Hands }
 import ./shelf { Form }
 import ./tools { Refusal, Tool }
 

@@ -87,7 +87,7 @@ task play {
 
     // Steps are all the same length. The glass gets six at most in a frame, and none while the
     // visitor is asked a question, but the rest of the time still passes.
-    most_steps = if finish.running or watch_gaffer.running { 0.25 } else { 6.25 }
+    most_steps = if shelve.running or watch_gaffer.running { 0.25 } else { 6.25 }
     unspent = min(due, most_steps * step_seconds)
     if due > unspent { @studio.wait(F32(due - unspent)) }
     graphics.resize_to_display(canvas, most_pixels: 2_500_000)
@@ -133,18 +133,18 @@ action ignore_second_click() {
 
 // A question closes when the action that's waiting for its answer is stopped.
 fn drop_question() {
-  finish.stop()
+  shelve.stop()
   watch_gaffer.stop()
 }
 
-action finish() {
+action shelve() {
   skip if running
 
   @studio.resume()
   @studio.hand_to_visitor()
-  @studio.forget_mishaps()
+  @studio.forget_news()
   if @studio.needs_room() and not await ask_for_room() { return }
-  @studio.finish()
+  @studio.shelve()
   visitor.steady_pipe()
 }
 
@@ -161,10 +161,10 @@ action watch_gaffer() {
   @studio.hand_to_gaffer()
 }
 
-fn start_over() {
+fn gather() {
   @studio.resume()
   @studio.hand_to_visitor()
-  @studio.start_over()
+  @studio.gather()
   visitor.steady_pipe()
 }
 
@@ -227,7 +227,7 @@ view Page() {
           if @studio.gaffer is none {
             <button class="link" on.click={watch_gaffer()}>"Watch the gaffer"</button>
           } else {
-            <button class="link" on.click={start_over()}>"Try it yourself"</button>
+            <button class="link" on.click={gather()}>"Try it yourself"</button>
           }
         </p>
         <Controls is_paused={@studio.is_paused} on.pause_or_resume={pause_or_resume()}>
@@ -240,8 +240,8 @@ view Page() {
             }
             piece_number={@studio.bench.piece_number}
             on.work={@studio.resume()}
-            on.finish={finish()}
-            on.start_over={start_over()}
+            on.shelve={shelve()}
+            on.gather={gather()}
           />
         </Controls>
       </div>

@@ -5,34 +5,20 @@ import ./glass/cold { cold_cells, only_heated_or_colored }
 import ./glass/flow
 import ./glass/heat
 import ./glass/piece { Piece }
-import ./glass/stretch { Load, Press }
-import ./glass/wall
-import ./mishaps { Mishap }
+import ./glass/stretch { Load, ToolForce }
+import ./hands { Hands, rolling_spin }
 import ./outline { Edge, Placement, Pose, bounds, outline }
 import ./stage
-import ./tools { Tool }
+import ./tools
 import ./transfer { Transfer }
 
 part proofs/bench
 
-pub const rolling_spin: F32 = 0.2
 const steepest_tilt: F32 = 1.25
 const lung_pascals: F32 = 3000
 
-// `spin` and `tilt` run from 0 to 1. `aim` is where the tool is held, if it's been picked up.
-// `press_number` tells one press from the next, even if no step comes between them.
-// `pressed_piece` is the number of the piece that was there when the press began, if that's known.
-pub data Hands {
-  tool: Tool = :torch,
-  aim: Vec2? = none,
-  is_pressing: Bool = false,
-  press_number: Int = 0,
-  pressed_piece: Int? = 0,
-  spin: F32 = rolling_spin,
-  tilt: F32 = 0.0,
-  is_blowing: Bool = false,
-  is_reheating: Bool = false,
-}
+// The ways to lose glass other than by a tool.
+pub type Mishap = burst | tear
 
 // `spin`, `tilt`, `breath`, `effort` and `carried` each follow the hands smoothly, from 0 to 1.
 // `withdrawn` is 1 when the pipe has been drawn back out of sight, to gather more glass.
@@ -83,25 +69,20 @@ pub fn Bench.pose(self) -> Pose {
 
 pub fn Bench.edges(self) -> List<Edge> { outline(@piece.cells, @pose(), @piece.holder.base_radius) }
 
-// Anything is work but rolling the pipe, holding a tool, or pressing it out of reach of the glass.
+// A press that's out of reach of the glass isn't work, and nor is only holding a tool.
 pub fn Bench.is_worked_by(self, hands: Hands) -> Bool {
-  Hands { tool, aim, is_pressing, press_number, pressed_piece, .. } = hands
-  hands != Hands { tool, aim, is_pressing, press_number, pressed_piece } or @is_pressed_by(hands)
+  hands.is_working_pipe() or @is_reached_by(hands)
 }
 
-// These hands are still making the press that they made in the last step.
-pub fn Bench.is_still_pressed_by(self, hands: Hands) -> Bool {
-  @hands.is_pressing and hands.is_pressing and hands.press_number == @hands.press_number
+// The tool is being pressed within reach of the glass, and its press wasn't for another piece.
+pub fn Bench.is_reached_by(self, hands: Hands) -> Bool {
+  if hands.tool.acts_once() and not hands.began_press_on(@piece_number) { return false }
+  hands.is_pressing() and hands.aim is some(aim) and hands.tool.reaches(@edges(), aim)
 }
 
-// The shears and the punty act once for a press, on the piece that was there when it began.
-fn Bench.is_newly_pressed_by(self, hands: Hands) -> Bool {
-  hands.is_pressing and hands.pressed_piece == @piece_number and not @is_still_pressed_by(hands)
-}
-
-pub fn Bench.is_pressed_by(self, hands: Hands) -> Bool {
-  if hands.tool is :shears | :punty and hands.pressed_piece != @piece_number { return false }
-  hands.is_pressing and hands.aim is some(aim) and hands.tool.reaches(@edges(), aim)
+// This is the moment for a tool that acts once: the first step of a press that began on this piece.
+fn Bench.triggers_tool(self, hands: Hands) -> Bool {
+  hands.began_press_on(@piece_number) and not hands.continues_press_of(@hands)
 }
 
 pub fn Bench.step(edit self, hands: Hands, seconds: F32) {
@@ -115,7 +96,7 @@ pub fn Bench.step(edit self, hands: Hands, seconds: F32) {
   // Or else the punty takes the piece, which moves no glass at any heat. It never gives one back.
   spec is_taken = old (@transfer is none and @punty_line(hands) is not none)
   claim if is_taken {
-    hands.tool == :punty and hands.is_pressing and @piece.is_turned_from(ready)
+    hands.tool == :punty and hands.press is not none and @piece.is_turned_from(ready)
   } else {
     @piece.holder == old @piece.holder
       and identical(
@@ -125,9 +106,9 @@ pub fn Bench.step(edit self, hands: Hands, seconds: F32) {
   }
 
   // Only a new press that began on this very piece can cut it or take it onto the punty.
-  spec is_own_new_press = hands.is_pressing
-    and hands.pressed_piece == old @piece_number
-    and not old (@hands.is_pressing and @hands.press_number == hands.press_number)
+  spec is_own_new_press = hands.press is some(press)
+    and press.piece_number == old @piece_number
+    and not (old @hands.press is some(held) and held.number == press.number)
   claim if not is_own_new_press {
     @piece.holder == old @piece.holder and ready.offcuts.size == old @piece.offcuts.size
   }
@@ -148,7 +129,7 @@ pub fn Bench.step(edit self, hands: Hands, seconds: F32) {
     == (ready.is_sealed() and hands.is_blowing and not @piece.is_sealed() and not is_taken)
 
   punty_line = @punty_line(hands)
-  presses = @prepare(hands, seconds)
+  tool_forces = @prepare(hands, seconds)
   @mishap = none
   if @transfer is not none {
     @wait(seconds)
@@ -157,7 +138,7 @@ pub fn Bench.step(edit self, hands: Hands, seconds: F32) {
   } else {
     risk: Mishap = if @piece.is_sealed() and hands.is_blowing { :burst } else { :tear }
     offcuts_before = @piece.offcuts.size
-    flow.step(edit @piece, @load(presses), seconds)
+    flow.step(edit @piece, @load(tool_forces), seconds)
     if @piece.offcuts.size > offcuts_before { @mishap = risk }
   }
 
@@ -166,7 +147,7 @@ pub fn Bench.step(edit self, hands: Hands, seconds: F32) {
 
 // Where the piece breaks from the pipe, if these hands have just pressed the punty on it.
 fn Bench.punty_line(self, hands: Hands) -> Size? {
-  if hands.tool != :punty or not @is_newly_pressed_by(hands) { return none }
+  if hands.tool != :punty or not @triggers_tool(hands) { return none }
   tools.breaking_line(@piece, try tools.grip(@edges(), try hands.aim))
 }
 
@@ -190,23 +171,23 @@ fn next_lift(lift: F32, edges: [Edge], seconds: F32) -> F32 {
   max(lift + sunk, mix(lift, 0, 1.5 * seconds))
 }
 
-fn Bench.load(self, take presses: List<Press>) -> Load {
+fn Bench.load(self, take tool_forces: List<ToolForce>) -> Load {
   angle = @tilt * steepest_tilt
-  Load { hang: sin(angle), down: direction(@turn) * cos(angle), spin: @spin, presses }
+  Load { hang: sin(angle), down: direction(@turn) * cos(angle), spin: @spin, tool_forces }
 }
 
 // The first half of a step, in which nothing flows.
-fn Bench.prepare(edit self, hands: Hands, seconds: F32) -> List<Press> {
+fn Bench.prepare(edit self, hands: Hands, seconds: F32) -> List<ToolForce> {
   claim @piece.comes_from(old @piece)
   claim only_heated_or_colored(old @piece.cells, @piece.mended(old @piece))
 
-  presses = @use_tool(hands, seconds)
+  tool_forces = @use_tool(hands, seconds)
   @follow(hands, seconds)
   @withdrawn = saturate(@withdrawn - seconds)
   heat.cool(edit @piece, seconds)
   if @carried > 0.7 { @reheat(seconds) }
   breathe(edit @piece, hands.is_blowing, seconds)
-  presses
+  tool_forces
 }
 
 // This takes the place of `step` once the piece is off the pipe.
@@ -222,8 +203,8 @@ pub fn Bench.withdraw(edit self, seconds: F32) {
 pub fn Bench.hold_still(edit self, hands: Hands, seconds: F32) {
   claim @is_still_as(old self)
 
-  is_pressing = @is_still_pressed_by(hands)
-  @hands = Hands { ..@hands, tool: hands.tool, aim: hands.aim, is_pressing }
+  press = if hands.continues_press_of(@hands) { @hands.press } else { none }
+  @hands = Hands { ..@hands, tool: hands.tool, aim: hands.aim, press }
   @follow_press(seconds)
 }
 
@@ -233,10 +214,10 @@ pub spec fn Bench.is_still_as(self, earlier: Bench) -> Bool {
 }
 
 // Some tools do their work at once. The others press on the wall, and leave the rest to its flow.
-fn Bench.use_tool(edit self, hands: Hands, seconds: F32) -> List<Press> {
+fn Bench.use_tool(edit self, hands: Hands, seconds: F32) -> List<ToolForce> {
   claim only_heated_or_colored(old @piece.cells, @piece.mended(old @piece))
 
-  if not hands.is_pressing or @transfer is not none { return [] }
+  if not hands.is_pressing() or @transfer is not none { return [] }
   aim = hands.aim else return []
   edges = @edges()
   edge = tools.grip(edges, aim) else return []
@@ -247,8 +228,9 @@ fn Bench.use_tool(edit self, hands: Hands, seconds: F32) -> List<Press> {
     :paddle => return tools.paddle(@piece.rings())
     :opener => if not @piece.is_sealed() { return tools.opener(@piece.rings(), edge, @spin) }
     :shears => {
-      is_new_press = @is_newly_pressed_by(hands)
-      if is_new_press and tools.cutting_line(@piece, edge) is some(keep) { @piece.cut(keep) }
+      if @triggers_tool(hands) and tools.cutting_line(@piece, edge) is some(keep) {
+        @piece.cut(keep)
+      }
     }
 
     // The punty waits for the second half of the step, and takes the place of the flow.
@@ -269,7 +251,7 @@ fn Bench.follow(edit self, hands: Hands, seconds: F32) {
 }
 
 fn Bench.follow_press(edit self, seconds: F32) {
-  @effort = mix(@effort, if @hands.is_pressing { 1 } else { 0 }, 14 * seconds)
+  @effort = mix(@effort, if @hands.is_pressing() { 1 } else { 0 }, 14 * seconds)
 }
 
 // The furnace is gentlest by the pipe, which stays outside its mouth.

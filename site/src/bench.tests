@@ -1,41 +1,37 @@
 import random
-import ./colors { Color }
-import ./glass/cell { Cell, Shape, glass_in }
+import ./glass/cell { Cell, Shape }
 import ./glass/gather { gather }
 import ./glass/piece { Offcut }
 import ./glass/samples { even_globe, globe, reach_of, width_of }
-
-fn after(take piece: Piece, hands: Hands, seconds: Int) -> Piece {
-  var bench = Bench(piece)
-  for _ in 0..seconds * 30 { bench.step(hands, 1.0 / 30.0) }
-  bench.piece
-}
+import ./test_helpers/benchwork { kit, piece_after, pressing, random_hands, whole_kit }
+import ./test_helpers/shapes { expect_all_there_and_sensible, is_above_floor }
+import ./tools { Tool }
 
 test "a gather that's only rolled keeps its shape" {
-  rolled = after(gather(), Hands {}, 20)
+  rolled = piece_after(gather(), Hands {}, 20)
   expect width_of(rolled).is_near(width_of(gather()), 0.4)
   expect reach_of(rolled).is_near(reach_of(gather()), 1)
 }
 
 test "five seconds of breath make a bubble twice the width of the gather" {
-  blown = after(gather(), Hands { is_blowing: true }, 5)
+  blown = piece_after(gather(), Hands { is_blowing: true }, 5)
   expect blown.is_sealed() and width_of(blown) > 2 * width_of(gather())
   expect blown.rings().all(ring => ring.length < 1)
 }
 
 test "a cold bubble holds the lungs' pressure until they stop, and doesn't grow" {
-  held = after(even_globe(500), Hands { is_blowing: true }, 3)
+  held = piece_after(even_globe(500), Hands { is_blowing: true }, 3)
   expect 2900 < held.air <= 3000 and width_of(held) == width_of(even_globe(500))
-  expect after(held, Hands {}, 2).air == 0
+  expect piece_after(held, Hands {}, 2).air == 0
 }
 
 test "the furnace softens a cold piece" {
-  expect after(even_globe(300), Hands { is_reheating: true }, 6).cells[10..]
+  expect piece_after(even_globe(300), Hands { is_reheating: true }, 6).cells[10..]
     .all(cell => cell.is_soft())
 }
 
 test "tilting the pipe draws the glass out" {
-  expect reach_of(after(gather(), Hands { tilt: 1 }, 5)) > reach_of(gather()) + 0.8
+  expect reach_of(piece_after(gather(), Hands { tilt: 1 }, 5)) > reach_of(gather()) + 0.8
 }
 
 // The pipe is at a height of 2, and y runs down.
@@ -62,82 +58,16 @@ test "at the usual spin, a gather's tip never strays 5 mm from the axis" {
   }
 }
 
-// A globe on the bench has its middle at about (-5, 2), and its tip at (3, 2).
-fn using(tool: Tool, aim: Vec2) -> Hands { Hands { tool, aim, is_pressing: true } }
-
-test "the torch softens a band where it's aimed, and only that band swells" {
-  cold = even_globe(500)
-  heated = after(cold, using(:torch, vec2(-5, 10)), 3)
-  expect heated.cells[14].is_soft()
-    and not heated.cells[2].is_soft()
-    and not heated.cells[27].is_soft()
-
-  blown = after(heated, Hands { is_blowing: true }, 2)
-  expect width_of(blown) > 9
-  expect blown.cells[2].shape == cold.cells[2].shape
-    and blown.cells.last()?.shape == cold.cells[29].shape
-}
-
-test "color goes on in a band, and only takes on soft glass" {
-  hands = using(:color(:cobalt), vec2(-5, 10))
-  banded = after(even_globe(850), hands, 1)
-  expect banded.cells[14].stain.dye.r > 4
-  expect banded.cells.count(cell => cell.stain.dye.r > 0.1) <= 4
-  expect after(even_globe(600), hands, 1).cells.all(cell => cell.stain.dye.r == 0)
-}
-
-test "lace lies over a color, whichever goes on first" {
-  (first, second) = each((Color.ruby, Color.lace), (Color.lace, Color.ruby))
-  banded = after(even_globe(850), using(:color(first), vec2(-5, 10)), 1)
-  stain = after(banded, using(:color(second), vec2(-5, 10)), 1).cells[14].stain
-  expect stain.dye.g > 4 and stain.lace > 0.95
-}
-
-test "the jacks make a waist, but never close it" {
-  pinched = after(even_globe(1100), using(:jacks, vec2(-7, 2)), 10)
-  waist = pinched.rings().filter(ring => 5 < ring.far.x < 7)
-  bore = waist.map(ring => ring.far.y - ring.thickness / 2).min() else 0
-  expect 0.5 < bore < 3 and width_of(pinched) > 5
-}
-
-test "the paddle flattens the tip" {
-  rings = after(even_globe(1000), using(:paddle, vec2(2, 2)), 2).rings()
-  flat = rings.filter(ring => ring.near.x > wall.reach(rings) - 0.2)
-  expect flat[0].near.y > 3
-}
-
-test "the shears cut once for each press, and not when they're out of reach" {
-  cut = after(even_globe(900), using(:shears, vec2(-1, 2)), 1)
-  expect cut.offcuts.size == 1 and reach_of(cut).is_near(12, 0.5)
-  expect after(even_globe(900), using(:shears, vec2(20, 2)), 1).is_sealed()
-}
-
-test "a cut leaves a real opening, and a stub on the pipe, even in set glass" {
-  (x, kept) = each((F32(-14), 4), (F32(4), 29))
-  cut = after(even_globe(each(500, 1100)), using(:shears, vec2(x, 2)), 1)
-  expect cut.offcuts[0].cells.size == 30 - kept and cut.cells[cut.cells.size - 1].shape.radius > 0.5
-}
-
-test "leaning on the paddle doesn't crush a gather" {
-  pressed = after(gather(), using(:paddle, vec2(-5, 2)), 10)
-  expect pressed.rings().all(ring => ring.thickness < 6)
-}
-
 test "a plate that's spun in the furnace stays clear of the floor" {
   var piece = even_globe(1100)
   piece.cut(28)
-  expect 15 < width_of(after(piece, Hands { spin: 1, is_reheating: true }, 20)) < 19
-}
-
-// A millimeter is left for rounding.
-pub fn is_above_floor(bench: Bench) -> Bool {
-  bench.edges().all(edge => max(edge.place(1, 1).y, edge.place(-1, 1).y) < stage.floor_y + 0.1)
+  expect 15 < width_of(piece_after(piece, Hands { spin: 1, is_reheating: true }, 20)) < 19
 }
 
 test "a bubble that's hung until it drips doesn't sink through the floor" {
-  var bench = Bench(after(gather(), Hands { is_blowing: true }, 3))
+  var bench = Bench(piece_after(gather(), Hands { is_blowing: true }, 3))
   for _ in 0..1200 {
-    bench.step(Hands { tilt: 1, aim: bench.edges()[8].place(1), is_pressing: true }, 1.0 / 60.0)
+    bench.step(Hands { ..pressing(:torch, aim: bench.edges()[8].place(1)), tilt: 1 }, 1.0 / 60.0)
     expect is_above_floor(bench)
   }
 
@@ -150,24 +80,6 @@ test "a bubble that's hung until it drips doesn't sink through the floor" {
 
 // ## Careless visitors
 
-const kit: List<Tool> = [
-  :torch, :torch, :torch, :jacks, :jacks, :paddle, :paddle, :color(:ruby), :shears,
-]
-
-pub const whole_kit: List<Tool> = kit + [:punty, :opener, :opener, :opener]
-
-pub fn random_hands(edit rng: random.Rng, from: [Tool] = kit) -> Hands {
-  Hands {
-    tool: from[rng.below(from.size)],
-    aim: vec2(F32(rng.below(24) - 13), F32(rng.below(20) - 8)),
-    spin: F32(rng.below(6)) / 5,
-    tilt: F32(rng.below(3)) / 2,
-    is_pressing: rng.below(4) > 0,
-    is_blowing: rng.below(2) == 0,
-    is_reheating: rng.below(3) == 0,
-  }
-}
-
 test "whatever a visitor does, the glass is all there and has a sensible shape" {
   set_time_limit(240s)
   in_reach = each(kit, whole_kit)
@@ -175,12 +87,7 @@ test "whatever a visitor does, the glass is all there and has a sensible shape" 
   for _ in 0..10 {
     hands = random_hands(edit rng, from: in_reach)
     for _ in 0..rng.below(500) { bench.step(hands, 1.0 / 60.0) }
-
-    (piece, rings) = (bench.piece, bench.piece.rings())
-    expect glass_in(piece.cells + piece.offcuts.flat_map(offcut => offcut.cells))
-      == gather().gathered
-    expect rings.size < 150
-    expect rings.all(ring => ring.thickness < 8 and -1 < ring.far.x < 37 and 0 <= ring.far.y < 20)
+    expect_all_there_and_sensible(bench.piece)
   }
 }
 
@@ -235,33 +142,33 @@ test "without fire or shears, nothing changes a cold piece" {
 // ## Partly set pieces
 
 // All that says where a cell's glass is.
-data Form { glass: Int, near_radius: F32, shape: Shape }
+data Footprint { glass: Int, near_radius: F32, shape: Shape }
 
-fn forms_below(degrees: Int, piece: Piece) -> List<Form> {
+fn footprints_below(degrees: Int, piece: Piece) -> List<Footprint> {
   on_pipe = Offcut { near_radius: piece.holder.base_radius, cells: piece.cells }
-  var forms = List<Form>()
+  var footprints = List<Footprint>()
   for section in (piece.offcuts + [on_pipe]).reversed() {
     var near_radius = section.near_radius
     for cell in section.cells {
       if cell.heat < degrees * 1000 {
-        forms.push(Form { glass: cell.glass, near_radius, shape: cell.shape })
+        footprints.push(Footprint { glass: cell.glass, near_radius, shape: cell.shape })
       }
 
       near_radius = cell.shape.radius
     }
   }
 
-  forms
+  footprints
 }
 
 // Whether these all come among the others, in the same order.
-fn are_among(forms: [Form], others: [Form]) -> Bool {
+fn are_among(footprints: [Footprint], others: [Footprint]) -> Bool {
   var found = 0
   for other in others {
-    if found < forms.size and forms[found] == other { found += 1 }
+    if found < footprints.size and footprints[found] == other { found += 1 }
   }
 
-  found == forms.size
+  found == footprints.size
 }
 
 test "the jacks and the paddle move the soft part of a piece, and leave the set part" {
@@ -270,13 +177,13 @@ test "the jacks and the paddle move the soft part of a piece, and leave the set 
   is_tip_set = each(false, true)
   piece = globe(k => if (k >= border) == is_tip_set { 25 } else { 1100 }, _ => 1)
   var worked = Bench(piece), left_alone = Bench(piece)
-  hands = using(tool, worked.edges()[border].place(1))
+  hands = pressing(tool, aim: worked.edges()[border].place(1))
   for _ in 0..30 {
     worked.step(hands, 1.0 / 60.0)
     left_alone.step(Hands {}, 1.0 / 60.0)
   }
 
-  expect are_among(forms_below(700, piece), forms_below(700, worked.piece))
+  expect are_among(footprints_below(700, piece), footprints_below(700, worked.piece))
   expect worked.piece.cells.map(cell => cell.shape)
     != left_alone.piece.cells.map(cell => cell.shape)
 }
@@ -295,10 +202,10 @@ test "whatever a visitor does to a partly set piece, no step moves its set glass
     for _ in 0..rng.below(120) {
       before = copy bench.piece
       bench.step(hands, 1.0 / 60.0)
-      expect are_among(forms_below(700, bench.piece), forms_below(2000, before))
+      expect are_among(footprints_below(700, bench.piece), footprints_below(2000, before))
 
       // No fire warms a cell by 60 degrees in a step, so these can't have softened.
-      expect are_among(forms_below(640, before), forms_below(700, bench.piece))
+      expect are_among(footprints_below(640, before), footprints_below(700, bench.piece))
     }
   }
 }

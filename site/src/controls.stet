@@ -1,7 +1,7 @@
 // The buttons and sliders along the bottom of the page.
 import icons { Icon }
-import ./bench { Hands }
 import ./colors { Color }
+import ./hands { Hands }
 import ./tools { Tool }
 import ./visitor
 
@@ -29,7 +29,7 @@ pub view Controls(is_paused: Bool, on.pause_or_resume, children: view()) {
 
 // `hands` is what's being done now to the piece of this number, and `on.work` hears each press of
 // Blow or Reheat.
-pub view HandControls(hands: Hands, piece_number: Int, on.work, on.finish, on.start_over, ...div) {
+pub view HandControls(hands: Hands, piece_number: Int, on.work, on.shelve, on.gather, ...div) {
   <div class="hand-controls" role="presentation" ...>
     <div role="group" aria-label="Tools">
       <ToolButton
@@ -84,10 +84,10 @@ pub view HandControls(hands: Hands, piece_number: Int, on.work, on.finish, on.st
     <Swatches held={hands.tool}/>
     <PipeControls hands={hands} piece_number={piece_number} on.work={on.work()}/>
     <div role="group" aria-label="Piece">
-      <button class="ghost" data-tip="Cool it and put it on the shelf" on.click={on.finish()}>
+      <button class="ghost" data-tip="Cool it and put it on the shelf" on.click={on.shelve()}>
         <Icon name={icons.amphora}/>"Shelve"
       </button>
-      <button class="ghost" data-tip="Start over with fresh glass" on.click={on.start_over()}>
+      <button class="ghost" data-tip="Start over with fresh glass" on.click={on.gather()}>
         <Icon name={icons.rotate_ccw}/>"Gather"
       </button>
     </div>

@@ -1,10 +1,11 @@
 // The gaffer is the studio's own glassblower, who works through a recipe with the same hands and
 // the same tools that a visitor has.
 import shading { mix, random, saturate }
-import ./bench { Bench, Hands }
+import ./bench { Bench }
 import ./glass/gather { gather }
 import ./glass/piece { Piece }
 import ./glass/wall
+import ./hands { Hands, Press }
 import ./outline { place_on }
 import ./recipes { Goal, Move, recipe }
 
@@ -37,7 +38,7 @@ pub fn Gaffer.work(edit self, bench: Bench, seconds: F32) -> Hands {
 }
 
 fn hands_for(move: Move, elapsed: F32, bench: Bench) -> Hands {
-  hands = Hands { spin: move.spin, tilt: move.tilt, pressed_piece: bench.piece_number }
+  hands = Hands { spin: move.spin, tilt: move.tilt }
   match move.act {
     :turn => hands
     :blow => Hands { ..hands, is_blowing: true }
@@ -45,13 +46,14 @@ fn hands_for(move: Move, elapsed: F32, bench: Bench) -> Hands {
     :use(tool, from, to) => {
       progress = saturate((elapsed - poising_seconds) / (move.seconds - poising_seconds))
 
-      // One press is all that the shears or the punty need, and then they're put down.
-      if tool is :shears | :punty and elapsed > poising_seconds + 0.1 {
-        return Hands { ..hands, tool }
-      }
+      // A tool that has had its one press is put down.
+      if tool.acts_once() and elapsed > poising_seconds + 0.1 { return Hands { ..hands, tool } }
 
       aim = place_on(bench.edges(), mix(from, to, progress * (2 - progress)))
-      Hands { ..hands, tool, aim, is_pressing: elapsed > poising_seconds }
+      if elapsed <= poising_seconds { return Hands { ..hands, tool, aim } }
+
+      // He always lets go between two presses, so one number does for them all.
+      Hands { ..hands, tool, aim, press: Press { number: 0, piece_number: bench.piece_number } }
     }
   }
 }

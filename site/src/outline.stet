@@ -79,7 +79,7 @@ pub fn Edge.way_to(self, point: Vec2) -> Vec2 {
 // How far a point is from the glass here, which is 0 inside the wall.
 pub fn Edge.gap_to(self, point: Vec2) -> F32 { max(@way_to(point).length() - @thickness / 2, 0) }
 
-// The place on the upper wall that has this share of the glass between it and the pipe.
+// The place on the upper wall that has this share of the glass between it and its holder.
 pub fn place_on(edges: [Edge], share: F32) -> Vec2 {
   grain = share * edges[edges.size - 1].grain
   after = edges.partition_point(edge => edge.grain < grain).clamp(1, edges.size - 1)

@@ -1,11 +1,11 @@
-import ./bench { Bench, Hands }
+import ./bench { Bench }
 import ./gaffer { Gaffer, make }
 import ./glass/cell { Shape }
 import ./glass/gather { gather }
 import ./glass/samples { even_globe, globe }
-import ./outline { place_on }
+import ./hands { Hands }
+import ./test_helpers/benchwork { footed_bubble, hold, long_step, on_punty, pressing }
 import ./tools { Tool }
-import ./transfer { footed_bubble, hold, on_punty }
 
 fn globe_cut_at(keep: Size) -> Piece {
   var piece = even_globe(1000)
@@ -105,23 +105,16 @@ test "pieces cool, and stand apart and in view whatever the window's shape" {
 
 // ## Names for whatever is made
 
-// The tool is held where this share of the glass is between it and the pipe.
-fn work(edit bench: Bench, hands: Hands, seconds: Int, share: F32 = 0) {
-  for _ in 0..seconds * 30 {
-    bench.step(Hands { ..hands, aim: place_on(bench.edges(), share) }, 1.0 / 30.0)
-  }
-}
-
 test "a gather that's worked without breath is a lump, until it drips off and is open" {
   set_time_limit(120s)
   var bench = Bench(gather(each(0.95, 1.05)))
   tool = each(Tool.torch, Tool.jacks, Tool.paddle)
-  hands = Hands { tool, is_pressing: true, spin: each(0.0, 1.0), tilt: each(0.0, 1.0) }
+  hands = Hands { ..pressing(tool), spin: each(0.0, 1.0), tilt: each(0.0, 1.0) }
   share: F32 = each(0.1, 0.5, 0.9)
 
   // A longer spin can stretch the hollow as far as breath does.
   for _ in 0..(if hands.spin == 1 { 5 } else { 15 }) {
-    work(edit bench, hands, 1, share: share)
+    hold(edit bench, hands, 1, share: share, step: long_step)
     expect (Form.of(bench.piece) == :lump) == bench.piece.is_sealed()
   }
 }
@@ -129,21 +122,21 @@ test "a gather that's worked without breath is a lump, until it drips off and is
 test "a bubble of any size is a gourd once it's well pinched, but not for a dent" {
   set_time_limit(120s)
   var bench = Bench(gather(each(0.95, 1.05)))
-  work(edit bench, Hands { is_blowing: true }, each(2..=5))
-  (jacks, share) = (Hands { tool: :jacks, is_pressing: true }, F32(each(4..=7)) / 10)
-  work(edit bench, jacks, 1, share: share)
+  hold(edit bench, Hands { is_blowing: true }, F32(each(2..=5)), step: long_step)
+  (jacks, share) = (pressing(:jacks), F32(each(4..=7)) / 10)
+  hold(edit bench, jacks, 1, share: share, step: long_step)
   expect Form.of(bench.piece) is :flask | :bottle
-  work(edit bench, jacks, 3, share: share)
+  hold(edit bench, jacks, 3, share: share, step: long_step)
   expect Form.of(bench.piece) == :gourd
 }
 
 test "a neck that's drawn out by hanging isn't a waist, however fine it gets" {
   set_time_limit(120s)
   var bench = Bench(gather())
-  work(edit bench, Hands { is_blowing: true }, each(1, 2, 4))
+  hold(edit bench, Hands { is_blowing: true }, F32(each(1, 2, 4)), step: long_step)
   share: F32 = each(0.05, 0.15, 0.3)
   for _ in 0..15 {
-    work(edit bench, Hands { tilt: 1, is_pressing: true }, 1, share: share)
+    hold(edit bench, Hands { ..pressing(:torch), tilt: 1 }, 1, share: share, step: long_step)
     if bench.piece.is_sealed() { expect Form.of(bench.piece) is :flask | :bottle }
   }
 }

@@ -3,17 +3,21 @@ import shading { Vec2, clamp, exp, saturate, smoothstep }
 import ./colors { Color }
 import ./glass/heat
 import ./glass/piece { Piece }
-import ./glass/stretch { Press }
+import ./glass/stretch { ToolForce }
 import ./glass/wall { Ring }
 import ./outline { Edge }
 
 pub type Tool = torch | jacks | paddle | shears | punty | opener | color(Color)
 
-// Why a tool can't be used on a piece, and what the visitor is told.
-pub table Refusal | words: Str {
-  no_closed_end   | "The punty needs a closed end to hold."
-  already_turned  | "It's already on the punty."
-  no_mouth        | "It's sealed, so cut it or use the punty first."
+// These act once for each press. The others go on working for as long as they're held.
+pub fn Tool.acts_once(self) -> Bool { self is :shears | :punty }
+
+// Why a tool can't be used on a piece, and what the visitor is told. A refusal that follows the
+// tool's own success takes a new press to bring it up, since the one that worked may still be held.
+pub table Refusal | follows_success: Bool | words: Str {
+  no_closed_end   | false                 | "The punty needs a closed end to hold."
+  already_turned  | true                  | "It's already on the punty."
+  no_mouth        | false                 | "It's sealed, so cut it or use the punty first."
 }
 
 pub fn Tool.refusal(self, piece: Piece) -> Refusal? {
@@ -25,7 +29,7 @@ pub fn Tool.refusal(self, piece: Piece) -> Refusal? {
   }
 }
 
-// The shears can't get closer to the pipe than this many cells.
+// The shears can't get closer to the pipe or the punty than this many cells.
 const shortest_stub = 4
 
 // At this distance, the torch has a ten-thousandth of its strength left.
@@ -59,27 +63,27 @@ pub fn add_color(edit piece: Piece, color: Color, edge: Size, seconds: F32) {
 
 // The jacks squeeze a waist into the wall, and stop short of closing it. They also draw the glass
 // out a little on both sides, which makes a curve in place of a crease.
-pub fn jacks(rings: [Ring], edge: Size) -> List<Press> {
+pub fn jacks(rings: [Ring], edge: Size) -> List<ToolForce> {
   waist = rings[min(edge, rings.size - 1)]
   eagerness = smoothstep(0.8, 3, waist.near.y - waist.thickness / 2)
-  var presses = List<Press>()
+  var forces = List<ToolForce>()
   for k, distance in distances_from(rings, edge) {
     length = rings[k].length
-    presses.push(Press.on_radius(k, -2 * eagerness, 150 * length * bell(distance / 0.9)))
-    presses.push(Press.on_run(k, 0.25 * length * eagerness, 900 / length * bell(distance / 2)))
+    forces.push(ToolForce.on_radius(k, -2 * eagerness, 150 * length * bell(distance / 0.9)))
+    forces.push(ToolForce.on_run(k, 0.25 * length * eagerness, 900 / length * bell(distance / 2)))
   }
 
-  presses
+  forces
 }
 
 // Spread inside a piece, the jacks push the wall outward from this edge to the lip, and slow to a
 // stop just short of its greatest width. They slide over a flat base, which would only be torn.
-pub fn opener(rings: [Ring], edge: Size, spin: F32) -> List<Press> {
+pub fn opener(rings: [Ring], edge: Size, spin: F32) -> List<ToolForce> {
   widest = wall.widest(rings)
 
   // Even at the very lip, they need a cell of the wall to bear on.
   first_edge = min(edge, rings.size - 1)
-  var presses = List<Press>()
+  var forces = List<ToolForce>()
   for k, ring in rings {
     gap = widest - ring.far.y
     push = if k + 1 >= first_edge { smoothstep(-0.95, -0.7, ring.outward().x) } else { 0 }
@@ -87,17 +91,17 @@ pub fn opener(rings: [Ring], edge: Size, spin: F32) -> List<Press> {
     // The widest part would be dragged out along with the rest, so it's steadied, unless it's spun.
     steadying = smoothstep(0.6, 0.2, gap) * smoothstep(0.4, 0.2, spin)
     firmness = 150 * push * smoothstep(0.1, 0.6, gap) + 3000 * steadying
-    presses.push(
-      Press.on_radius(k, push * clamp(0.7 * (gap - 0.2), 0, 1.5), firmness * ring.length)
+    forces.push(
+      ToolForce.on_radius(k, push * clamp(0.7 * (gap - 0.2), 0, 1.5), firmness * ring.length)
     )
   }
 
-  presses
+  forces
 }
 
 // The paddle flattens whatever sticks out farthest. It eases off before the flat reaches the side
 // of the piece, and spares a wall that meets it edge on, since those would only be crushed.
-pub fn paddle(rings: [Ring]) -> List<Press> {
+pub fn paddle(rings: [Ring]) -> List<ToolForce> {
   (reach, widest) = (wall.reach(rings), wall.widest(rings))
 
   // It's one stiff board, so all of it stops short if any of the wall near it would crumple.
@@ -107,19 +111,21 @@ pub fn paddle(rings: [Ring]) -> List<Press> {
   }
 
   spread = (1 - give) * knob_crowding(rings)
-  var presses = List<Press>()
+  var forces = List<ToolForce>()
   for k, ring in rings {
     contact =
       smoothstep(0.9, 0.2, reach - ring.middle().x) * smoothstep(0.3, 0.7, ring.outward().x.abs())
     effort = give * smoothstep(0.9, 0.7, (ring.near.y + ring.thickness / 4) / widest)
     speed = (ring.near.x - ring.far.x) * 1.1 * effort
-    presses.push(Press.on_run(k, speed, 150 * ring.volume * contact * effort))
+    forces.push(ToolForce.on_run(k, speed, 150 * ring.volume * contact * effort))
 
     in_knob = smoothstep(3, 0.5, reach - ring.far.x)
-    presses.push(Press.on_radius(k, 0.3 * ring.far.y * spread, 20 * ring.volume * spread * in_knob))
+    forces.push(
+      ToolForce.on_radius(k, 0.3 * ring.far.y * spread, 20 * ring.volume * spread * in_knob)
+    )
   }
 
-  presses
+  forces
 }
 
 // How hard the wall can be pressed where two rings meet. It falls from 1 to 0 as the wall comes

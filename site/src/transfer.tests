@@ -1,44 +1,23 @@
 import random
 import shading { vec2 }
-import ./bench { Bench, Hands, is_above_floor, random_hands, whole_kit }
+import ./bench { Bench }
 import ./glass/cell { Cell, glass_in }
 import ./glass/gather { gather }
 import ./glass/piece { Piece }
 import ./glass/samples { even_globe, reach_of, width_of }
+import ./hands { Hands }
 import ./outline { place_on }
+import ./test_helpers/benchwork {
+  along_pipe, first_press, footed_bubble, hold, on_punty, pressing, random_hands, whole_kit,
+}
+import ./test_helpers/shapes { expect_all_there_and_sensible, is_above_floor }
 import ./tools { Tool }
 
-pub fn hold(edit bench: Bench, hands: Hands, seconds: F32) {
-  for _ in 0..(seconds * 60).round().to_int_clamped() { bench.step(hands, 1.0 / 60.0) }
-}
-
-// The tool is pressed this far along a level pipe, whose end is at (-13, 2).
-pub fn pressing(tool: Tool, along: F32) -> Hands {
-  Hands { tool, aim: vec2(along - 13, 2), is_pressing: true }
-}
-
-pub fn footed_bubble(size: F32 = 1) -> Bench {
-  var bench = Bench(gather(size))
-  hold(edit bench, Hands { is_blowing: true }, 2)
-  hold(edit bench, pressing(:paddle, 12), 3)
-  hold(edit bench, Hands {}, 0.1)
-  bench
-}
-
-// Gives the punty a tap, and waits for the piece to be turned.
-pub fn on_punty(take bench: Bench, along: F32) -> Bench {
-  hold(edit bench, pressing(:punty, along), 0.15)
-  hold(edit bench, Hands {}, 1.85)
-  bench
-}
-
-pub fn without_heat(piece: Piece) -> List<Cell> {
-  piece.cells.map(cell => Cell { ..cell, heat: 0 })
-}
+fn without_heat(piece: Piece) -> List<Cell> { piece.cells.map(cell => Cell { ..cell, heat: 0 }) }
 
 test "a held punty takes a footed bubble once, and leaves a little glass on the pipe" {
   var bench = footed_bubble(size: each(0.95, 1.0, 1.05))
-  hands = Hands { ..pressing(:punty, 2), is_blowing: each(false, true) }
+  hands = Hands { ..pressing(:punty, aim: along_pipe(2)), is_blowing: each(false, true) }
   for _ in 0..180 {
     bench.step(hands, 1.0 / 60.0)
     expect bench.piece.holder == :punty and bench.piece.offcuts.size == 1 and bench.mishap is none
@@ -51,10 +30,10 @@ test "a held punty takes a footed bubble once, and leaves a little glass on the 
   expect bench.piece.rings().all(ring => ring.far.y > 4 or ring.far.x < 0.2 or ring.far.x > 10)
 }
 
-pub fn set_bubble_with_band() -> Bench {
+fn set_bubble_with_band() -> Bench {
   var bench = Bench(gather())
   hold(edit bench, Hands { is_blowing: true }, 2)
-  hold(edit bench, pressing(:color(:cobalt), 13), 1)
+  hold(edit bench, pressing(:color(:cobalt), aim: along_pipe(13)), 1)
   hold(edit bench, Hands {}, 40)
   bench
 }
@@ -76,7 +55,11 @@ test "set glass is turned end for end with each part as it was, so a band ends u
   expect rings[band].far.x < 4
 
   turned = without_heat(bench.piece)
-  for hands in [pressing(:opener, 6), pressing(:jacks, 6), Hands { spin: 1 }] {
+  for hands in [
+    pressing(:opener, aim: along_pipe(6)),
+    pressing(:jacks, aim: along_pipe(6)),
+    Hands { spin: 1 },
+  ] {
     hold(edit bench, hands, 5)
   }
 
@@ -92,7 +75,7 @@ test "wherever the punty is aimed, it leaves glass on both sides, and out of rea
 
 test "the punty does nothing to a piece that's been cut, or that it already has" {
   var bench = footed_bubble()
-  hold(edit bench, pressing(each(Tool.shears, Tool.punty), 7), 2)
+  hold(edit bench, pressing(each(Tool.shears, Tool.punty), aim: along_pipe(7)), 2)
   hold(edit bench, Hands {}, 0.1)
   var left_alone = copy bench
   hold(edit left_alone, Hands {}, 2)
@@ -101,7 +84,7 @@ test "the punty does nothing to a piece that's been cut, or that it already has"
 
 test "a transfer is over in two seconds, and no tool, breath or spin moves the glass meanwhile" {
   var rng = random.new(each(0..10)), bench = footed_bubble(), steps = 0
-  bench.step(pressing(:punty, 2), 1.0 / 60.0)
+  bench.step(pressing(:punty, aim: along_pipe(2)), 1.0 / 60.0)
   var left_alone = copy bench
   turned = without_heat(bench.piece)
   while bench.transfer is not none {
@@ -125,7 +108,7 @@ test "the glass is seen to stay put as it breaks, and then to move smoothly, cle
   var edges = bench.edges().reversed()
   aim = place_on(bench.edges(), 0)
   for step in 0..120 {
-    bench.step(Hands { ..hands, tool: :punty, aim, is_pressing: true }, 1.0 / 60.0)
+    bench.step(Hands { ..hands, tool: :punty, aim, press: first_press }, 1.0 / 60.0)
     expect bench.piece.holder == :punty and is_above_floor(bench)
     if bench.transfer is none { break }
     for k, edge in bench.edges() {
@@ -159,7 +142,7 @@ test "whatever a visitor does on the punty, the base stays closed and breath mak
   set_time_limit(240s)
   var rng = random.new(each(0..30))
   var blown = footed_bubble()
-  blown.step(pressing(:punty, F32(rng.below(15))), 1.0 / 60.0)
+  blown.step(pressing(:punty, aim: along_pipe(F32(rng.below(15)))), 1.0 / 60.0)
   var unblown = copy blown
   for _ in 0..8 {
     hands = random_hands(edit rng, from: whole_kit)
@@ -168,11 +151,7 @@ test "whatever a visitor does on the punty, the base stays closed and breath mak
       unblown.step(Hands { ..hands, is_blowing: false }, 1.0 / 60.0)
     }
 
-    (piece, rings) = (blown.piece, blown.piece.rings())
-    expect piece == unblown.piece and blown.edges()[0].radius == 0 and is_above_floor(blown)
-    expect glass_in(piece.cells + piece.offcuts.flat_map(offcut => offcut.cells))
-      == gather().gathered
-    expect rings.size < 150
-    expect rings.all(ring => ring.thickness < 8 and -1 < ring.far.x < 37 and 0 <= ring.far.y < 20)
+    expect blown.piece == unblown.piece and blown.edges()[0].radius == 0 and is_above_floor(blown)
+    expect_all_there_and_sensible(blown.piece)
   }
 }

@@ -1,6 +1,6 @@
 // What the visitor is doing with the controls.
 import shading { Vec2, vec2 }
-import ./bench { Hands }
+import ./hands { Hands, Press }
 import ./keys { Order }
 import ./outline { place_on }
 import ./tools { Tool }
@@ -8,18 +8,17 @@ import ./world { World }
 
 // What holds a control down: a pointer, by its id, or a key, by its place on the keyboard. Only
 // that one can let it go.
-pub type Finger = pointer(Int) | key(Text)
+pub type Presser = pointer(Int) | key(Text)
 
 var tool = Tool.torch
 
 // This runs from (0, 0) to (1, 1) across the window.
 var pointer: Vec2? = none
-var on_tool: Finger? = none
+var on_tool: Presser? = none
 var has_left = false
-var press_number = 0
+var latest_press: Press? = none
 
-// The numbers of the pieces that were there when the latest press and the latest puff began.
-var pressed_piece: Int? = none
+// The number of the piece that was there when the latest puff began.
 var puffed_piece = 0
 
 // The keys hold the tool where this percentage of the glass is between it and the pipe.
@@ -29,7 +28,7 @@ var is_aiming_by_keys = false
 // The spin and the tilt are percentages.
 var spin = 20
 var tilt = 0
-var on_blow = Set<Finger>()
+var on_blow = Set<Presser>()
 
 var is_paused = false
 
@@ -73,9 +72,9 @@ pub fn leave(event: PointerEvent) {
   if not is_second_pointer(event) { @has_left = true }
 }
 
-pub fn lift(finger: Finger) {
-  if @on_tool == finger { @on_tool = none }
-  _ = @on_blow.swap_remove(finger)
+pub fn lift(presser: Presser) {
+  if @on_tool == presser { @on_tool = none }
+  _ = @on_blow.swap_remove(presser)
 }
 
 // What's let go in another window is never reported.
@@ -91,8 +90,7 @@ task lift_on_blur {
 action tap(piece_number: Int?) {
   restart if running
 
-  @press_number += 1
-  @pressed_piece = piece_number
+  @latest_press = Press { number: (@latest_press?.number else 0) + 1, piece_number }
   await sleep(150ms)
 }
 
@@ -113,9 +111,9 @@ pub fn stand_back() {
 }
 
 // Blowing lasts as long as its button is held, and even the quickest press gives a whole puff.
-pub fn blow(finger: Finger, piece_number: Int) {
-  if @on_blow.has(finger) { return }
-  @on_blow.add(finger)
+pub fn blow(presser: Presser, piece_number: Int) {
+  if @on_blow.has(presser) { return }
+  @on_blow.add(presser)
   puff(piece_number)
 }
 
@@ -175,14 +173,12 @@ fn aim(studio: World) -> Vec2? {
 
 pub fn hands(studio: World) -> Hands {
   // What's really held goes on to the next piece, but what's left of a tap or a puff doesn't.
-  is_tapping = tap.running and @pressed_piece == studio.bench.piece_number
+  is_tapping = tap.running and @latest_press?.piece_number == studio.bench.piece_number
   is_puffing = puff.running and @puffed_piece == studio.bench.piece_number
   Hands {
     tool: @tool,
     aim: aim(studio),
-    is_pressing: @on_tool is not none or is_tapping,
-    press_number: @press_number,
-    pressed_piece: @pressed_piece,
+    press: if @on_tool is not none or is_tapping { @latest_press } else { none },
     spin: F32(@spin) / 100,
     tilt: F32(@tilt) / 100,
 

@@ -1,11 +1,12 @@
 // Everything in the studio. It's all kept on the CPU, so it outlasts a lost GPU.
 import shading { Camera2d }
 import ./advice { advice }
-import ./bench { Bench, Hands }
+import ./bench { Bench }
 import ./figures { Figures }
 import ./gaffer { Gaffer, gather_for, make }
 import ./glass/gather { gather }
-import ./mishaps { News }
+import ./hands { Hands }
+import ./news { News }
 import ./outline { Pose }
 import ./scraps { Scrap }
 import ./shelf { Collection, Maker, Shelf, Vessel, yours_in }
@@ -18,8 +19,8 @@ const first_pieces = 5
 // The gaffer takes the pipe back if the visitor leaves it alone for this long.
 const patience_seconds: F32 = 90
 
-// `gaffer` is none while the visitor has the pipe, and `is_touched` says whether they've done
-// anything to this piece. `aspect` is the window's width over its height.
+// `gaffer` is none while the visitor has the pipe, and `is_worked` says whether this piece is their
+// work. `aspect` is the window's width over its height.
 pub type World {
   pub readonly bench: Bench,
   pub readonly scraps: List<Scrap> = [],
@@ -29,7 +30,7 @@ pub type World {
   pub readonly is_paused: Bool = false,
   pub readonly gaffer: Gaffer? = Gaffer(first_pieces),
   recipe_number: Size = first_pieces,
-  is_touched: Bool = false,
+  is_worked: Bool = false,
   idle_seconds: F32 = 0.0,
   news: News = News(),
   aspect: F32 = 1.6,
@@ -96,10 +97,10 @@ pub fn World.caption(self) -> Text {
   }
 
   if @gaffer is some(gaffer) { return gaffer.words() }
-  @news.words() else advice(@bench.piece, @bench.hands, refused: @news.refusal)
+  @news.mishap_words() else advice(@bench.piece, @bench.hands, refused: @news.refusal)
 }
 
-pub fn World.forget_mishaps(edit self) { @news = News() }
+pub fn World.forget_news(edit self) { @news = News() }
 
 // Whoever has the pipe keeps it, but somebody is at the controls, so the 90 seconds start afresh.
 pub fn World.pause(edit self) {
@@ -118,9 +119,9 @@ pub fn World.resume(edit self) {
 pub fn World.step(edit self, hands: Hands, seconds: F32) {
   claim @scraps.size == @bench.piece.offcuts.size
   claim @shelf.keeps_yours(old @shelf)
-  claim if not hands.is_pressing and not hands.is_blowing { @has_waited(old self, seconds) }
+  claim if hands.press is none and not hands.is_blowing { @has_waited(old self, seconds) }
   claim if old @is_paused {
-    @has_kept_pause(old self, seconds, hands.is_pressing or hands.is_blowing)
+    @has_kept_pause(old self, seconds, hands.press is not none or hands.is_blowing)
   }
 
   if @is_paused {
@@ -128,7 +129,7 @@ pub fn World.step(edit self, hands: Hands, seconds: F32) {
   } else if @is_between_pieces {
     @change_over(seconds)
   } else {
-    @work(hands, seconds)
+    @step_bench(hands, seconds)
   }
 
   @count_time(seconds)
@@ -177,16 +178,15 @@ spec fn World.is_still_as(self, earlier: World) -> Bool {
     and identical(@gaffer, earlier.gaffer)
     and identical(@shelf, earlier.shelf)
     and identical(@news, earlier.news)
-    and @is_touched == earlier.is_touched
+    and @is_worked == earlier.is_worked
     and @is_between_pieces == earlier.is_between_pieces
 }
 
 // Time only ends a pause once the 90 seconds are up. The gaffer then finds his own piece as he left
 // it, or shelves the visitor's work as it was, if there's room. `is_held` is of a tool or Blow.
 spec fn World.has_kept_pause(self, earlier: World, seconds: F32, is_held: Bool) -> Bool {
-  is_work_to_keep = earlier.is_touched
-    and not earlier.is_between_pieces
-    and yours_in(earlier.shelf.vessels).size < 7
+  is_work_to_keep =
+    earlier.is_worked and not earlier.is_between_pieces and yours_in(earlier.shelf.vessels).size < 7
   waited = if is_held { 0 } else { earlier.idle_seconds }
   (@is_paused or waited + seconds > 90)
     and (if @is_paused or earlier.gaffer is not none {
@@ -196,34 +196,26 @@ spec fn World.has_kept_pause(self, earlier: World, seconds: F32, is_held: Bool) 
     })
 }
 
-fn World.work(edit self, hands: Hands, seconds: F32) {
+fn World.step_bench(edit self, hands: Hands, seconds: F32) {
   if edit @gaffer is some(gaffer) {
     @bench.step(gaffer.work(@bench, seconds), seconds)
-    if gaffer.is_done() { @finish() }
+    if gaffer.is_done() { @shelve() }
     return
   }
 
-  if @bench.is_worked_by(hands) { @is_touched = true }
-  @note_refusal(hands)
+  if @bench.is_worked_by(hands) { @is_worked = true }
+  if hands.tool.refusal(@bench.piece) is some(refusal) and @bench.is_reached_by(hands) {
+    @news.add_refusal(refusal, not hands.continues_press_of(@bench.hands))
+  }
+
   @bench.step(hands, seconds)
-  if @bench.mishap is some(mishap) { @news.add(mishap) }
-  if hands.is_pressing or hands.is_blowing { @idle_seconds = 0 }
+  if @bench.mishap is some(mishap) { @news.add_mishap(mishap) }
+  if hands.is_pressing() or hands.is_blowing { @idle_seconds = 0 }
 }
 
 fn World.hold_still(edit self, hands: Hands, seconds: F32) {
   if @gaffer is none { @bench.hold_still(hands, seconds) }
-  if hands.is_pressing or hands.is_blowing { @idle_seconds = 0 }
-}
-
-fn World.note_refusal(edit self, hands: Hands) {
-  refusal = hands.tool.refusal(@bench.piece) else return
-
-  // The very press that turned the piece may still be held, and that one wasn't refused.
-  if refusal == :already_turned and @bench.is_still_pressed_by(hands) and @news.refusal != refusal {
-    return
-  }
-
-  if @bench.is_pressed_by(hands) { @news.add_refusal(refusal) }
+  if hands.is_pressing() or hands.is_blowing { @idle_seconds = 0 }
 }
 
 // The visitor carries on with whatever is on the pipe.
@@ -238,7 +230,7 @@ pub fn World.needs_room(self) -> Bool {
   not @is_between_pieces and not @shelf.has_room_for(@maker())
 }
 
-pub fn World.gaffer_needs_room(self) -> Bool { @is_touched and @needs_room() }
+pub fn World.gaffer_needs_room(self) -> Bool { @is_worked and @needs_room() }
 
 pub fn World.make_room(edit self) {
   spec yours = yours_in(old @shelf.vessels)
@@ -252,7 +244,7 @@ pub fn World.make_room(edit self) {
 pub fn World.hand_to_gaffer(edit self) {
   claim @gaffer is not none and not @is_paused
   claim @shelf.keeps_yours(old @shelf)
-  claim if old (@gaffer is none and @is_touched and not @is_between_pieces) {
+  claim if old (@gaffer is none and @is_worked and not @is_between_pieces) {
     if yours_in(old @shelf.vessels).size < 7 {
       @has_shelved(old self)
     } else {
@@ -262,9 +254,9 @@ pub fn World.hand_to_gaffer(edit self) {
 
   @is_paused = false
   if @gaffer is not none { return }
-  if @is_touched { @finish() }
+  if @is_worked { @shelve() }
   @gaffer = Gaffer(@recipe_number)
-  @start_over()
+  @gather()
 }
 
 // The visitor has one more piece than `earlier`, which is the one that was on the pipe then.
@@ -276,7 +268,7 @@ spec fn World.has_shelved(self, earlier: World) -> Bool {
 }
 
 // Takes the piece off the pipe for the shelf, if there's room for it.
-pub fn World.finish(edit self) {
+pub fn World.shelve(edit self) {
   claim @shelf.keeps_yours(old @shelf)
   claim if old (@gaffer is none and not @is_between_pieces) {
     if yours_in(old @shelf.vessels).size < 7 {
@@ -291,12 +283,12 @@ pub fn World.finish(edit self) {
   @is_between_pieces = true
 }
 
-// Between pieces, a fresh gather is already on its way.
-pub fn World.start_over(edit self) {
-  if not @is_between_pieces { @gather_afresh() }
+// Discards the piece for a fresh gather. Between pieces, one is already on its way.
+pub fn World.gather(edit self) {
+  if not @is_between_pieces { @begin_next_piece() }
 }
 
-fn World.gather_afresh(edit self) {
+fn World.begin_next_piece(edit self) {
   claim @bench.piece_number > old @bench.piece_number
 
   if @gaffer is not none {
@@ -305,9 +297,9 @@ fn World.gather_afresh(edit self) {
   }
 
   @bench = @bench.next(gather_for(@recipe_number))
-  @is_touched = false
+  @is_worked = false
   @scraps.clear()
-  @forget_mishaps()
+  @forget_news()
   @is_between_pieces = false
 }
 
@@ -315,7 +307,7 @@ fn World.gather_afresh(edit self) {
 fn World.change_over(edit self, seconds: F32) {
   @bench.withdraw(seconds)
   for edit scrap in @scraps { scrap.sweep_away(seconds) }
-  if @shelf.on_show() is none { @gather_afresh() }
+  if @shelf.on_show() is none { @begin_next_piece() }
 }
 
 fn World.drop_new_offcuts(edit self) {
@@ -339,7 +331,7 @@ fn World.kindle_sparks(edit self, seconds: F32) {
   @sparks.throw(embers, stage.furnace_at, 8, spread: stage.furnace_radius - 1)
 
   hands = @bench.hands
-  if hands.tool != :torch or not hands.is_pressing { return }
+  if hands.tool != :torch or not hands.is_pressing() { return }
   aim = hands.aim else return
   if @bench.edges().any(edge => edge.gap_to(aim) < 3) { @sparks.throw(40 * seconds, aim, 28) }
 }

@@ -1,11 +1,11 @@
 import random
 import shading { vec2 }
-import ./bench { random_hands }
 import ./glass/cell { glass_in }
 import ./glass/wall
+import ./hands { Press }
 import ./outline { place_on }
+import ./test_helpers/benchwork { along_pipe, first_press, pressing, random_hands }
 import ./tools { Tool }
-import ./transfer { pressing }
 
 fn visited() -> World {
   var world = World()
@@ -21,7 +21,7 @@ test "each offcut falls, and comes to rest on the floor" {
   var world = visited()
   run(edit world, Hands { is_blowing: true }, 3)
   for aim in [vec2(3, 2), vec2(-2, 2)] {
-    run(edit world, Hands { tool: :shears, aim, is_pressing: true }, 1)
+    run(edit world, pressing(:shears, aim: aim), 1)
     run(edit world, Hands {}, 3)
   }
 
@@ -37,9 +37,9 @@ test "each offcut falls, and comes to rest on the floor" {
 
 test "a fresh gather has a swept floor, and isn't yet the visitor's work" {
   var world = visited()
-  run(edit world, Hands { tool: :shears, aim: vec2(-5, 2), is_pressing: true }, 1)
+  run(edit world, pressing(:shears, aim: vec2(-5, 2)), 1)
   expect world.scraps.size == 1
-  world.start_over()
+  world.gather()
   expect world.scraps.is_empty() and world.figures().grams_in_offcuts == 0
   world.hand_to_gaffer()
   expect world.shelf.vessels.size == 5
@@ -48,7 +48,7 @@ test "a fresh gather has a swept floor, and isn't yet the visitor's work" {
 test "Hottest keeps falling while a piece is on show, and the other figures stay" {
   var world = visited()
   at_first = world.figures()
-  world.finish()
+  world.shelve()
   var hottest = at_first.hottest_degrees
   expect world.figures().is_soft and world.figures().hottest_degrees >= hottest - 10
   while world.is_between_pieces {
@@ -82,9 +82,9 @@ test "an untouched gather isn't shelved, and no piece is shelved twice" {
   var world = visited()
   world.hand_to_gaffer()
   expect world.shelf.vessels.size == 5
-  world.finish()
-  world.start_over()
-  world.finish()
+  world.shelve()
+  world.gather()
+  world.shelve()
   expect world.shelf.vessels.size == 6
 }
 
@@ -128,7 +128,7 @@ test "anywhere in the room, a press is work if it tells on the glass, and not if
   left_alone = after_tap(world, Hands {}).bench.piece.cells
   for x in -50..=50 by 4 {
     for y in -32..=32 by 4 {
-      hands = Hands { tool, aim: vec2(F32(x), F32(y)), is_pressing: true }
+      hands = pressing(tool, aim: vec2(F32(x), F32(y)))
       tapped = after_tap(world, hands)
       cells = after_tap(world, Hands { ..hands, tool: feeler }).bench.piece.cells
       if tool == :torch {
@@ -143,7 +143,7 @@ test "anywhere in the room, a press is work if it tells on the glass, and not if
 }
 
 test "working the pipe is work, even with a tool pressed on the bare room" {
-  stray = Hands { aim: vec2(30, -25), is_pressing: each(false, true) }
+  stray = Hands { aim: vec2(30, -25), press: if each(false, true) { first_press } else { none } }
   world = World()
   for hands in [
     Hands { ..stray, is_blowing: true },
@@ -162,7 +162,7 @@ fn with_bubbles(count: Int) -> World {
   var world = visited()
   for k in 1..=count {
     for _ in 0..10 * k { world.step(Hands { is_blowing: true }, 1.0 / 30.0) }
-    world.finish()
+    world.shelve()
     run(edit world, Hands {}, 5)
   }
 
@@ -178,7 +178,7 @@ fn widths_of_yours(world: World) -> List<F32> {
 test "walking away from a warmed lump doesn't cost a visitor one of their seven pieces" {
   var world = with_bubbles(7)
   before = widths_of_yours(world)
-  run(edit world, Hands { aim: vec2(-5, 2), is_pressing: true }, 1)
+  run(edit world, pressing(:torch, aim: vec2(-5, 2)), 1)
   run(edit world, Hands {}, 95)
   expect before.size == 7 and widths_of_yours(world) == before
 }
@@ -188,7 +188,7 @@ test "a visitor who makes room gives up their oldest piece, and only if they hav
   var world = with_bubbles(count)
   before = widths_of_yours(world)
   world.make_room()
-  world.finish()
+  world.shelve()
   expect widths_of_yours(world).size == 7 and widths_of_yours(world)[..6] == before[count - 6..]
 }
 
@@ -197,7 +197,7 @@ test "a visitor who makes room gives up their oldest piece, and only if they hav
 fn caption_on_shelving(hands: Hands, seconds: Int) -> Text {
   var world = visited()
   run(edit world, hands, seconds)
-  world.finish()
+  world.shelve()
   world.caption()
 }
 
@@ -264,7 +264,7 @@ test "whatever a visitor does, the advice puts lost glass first, and set glass n
         before = copy world.bench
         world.step(hands, 1.0 / 64.0)
         piece = world.bench.piece
-        is_snip = hands.tool == :shears and hands.is_pressing and not before.hands.is_pressing
+        is_snip = hands.tool == :shears and hands.is_pressing() and not before.hands.is_pressing()
         cuts = if is_snip and before.piece.cells.size > 4 { 1 } else { 0 }
         if piece.offcuts.size > before.piece.offcuts.size + cuts {
           if piece.offcuts.size == 1 and hands.is_blowing {
@@ -294,10 +294,7 @@ test "a bubble that's opened by the shears is no mishap, even while Blow is held
   var world = visited()
   run(edit world, Hands { is_blowing: true }, 3)
   for _ in 0..120 {
-    world.step(
-      Hands { tool: :shears, aim: vec2(3, 2), is_pressing: true, is_blowing: true },
-      1.0 / 30.0,
-    )
+    world.step(Hands { ..pressing(:shears, aim: vec2(3, 2)), is_blowing: true }, 1.0 / 30.0)
     expect world.caption() == "It's open, so your breath goes straight through. Spin it instead."
   }
 }
@@ -307,21 +304,21 @@ test "a bubble that's opened by the shears is no mishap, even while Blow is held
 fn with_footed_bubble() -> World {
   var world = visited()
   run(edit world, Hands { is_blowing: true }, 2)
-  run(edit world, pressing(:paddle, 12), 3)
+  run(edit world, pressing(:paddle, aim: along_pipe(12)), 3)
   world.step(Hands {}, 1.0 / 30.0)
   world
 }
 
 fn in_mid_transfer() -> World {
   var world = with_footed_bubble()
-  run(edit world, pressing(:punty, 2), 1)
+  run(edit world, pressing(:punty, aim: along_pipe(2)), 1)
   expect world.bench.transfer is not none
   world
 }
 
 test "what the punty leaves on the pipe drops off it, to the floor" {
   var world = with_footed_bubble()
-  world.step(pressing(:punty, 2), 1.0 / 60.0)
+  world.step(pressing(:punty, aim: along_pipe(2)), 1.0 / 60.0)
   expect world.scraps.size == 1 and (world.scraps[0].placement.at - vec2(-13, 2)).length() < 0.5
   run(edit world, Hands {}, 3)
   expect world.scraps[0].lowest().is_near(stage.floor_y, 0.2)
@@ -329,10 +326,10 @@ test "what the punty leaves on the pipe drops off it, to the floor" {
 
 test "in the middle of a transfer, Gather gives a sealed gather, even with the punty still held" {
   var world = in_mid_transfer()
-  world.start_over()
+  world.gather()
   for _ in 0..90 {
     aim = place_on(world.bench.edges(), 0.1)
-    world.step(Hands { tool: :punty, aim, is_pressing: true }, 1.0 / 30.0)
+    world.step(pressing(:punty, aim: aim), 1.0 / 30.0)
     expect world.bench.piece.is_sealed() and world.bench.piece.holder == :pipe
     expect world.bench.transfer is none and world.scraps.is_empty()
   }
@@ -341,7 +338,7 @@ test "in the middle of a transfer, Gather gives a sealed gather, even with the p
 test "in the middle of a transfer, Shelve and the gaffer both shelve the turned piece" {
   var world = in_mid_transfer()
   turned = copy world.bench.piece.cells
-  if each(false, true) { world.finish() } else { world.hand_to_gaffer() }
+  if each(false, true) { world.shelve() } else { world.hand_to_gaffer() }
   run(edit world, Hands {}, 5)
   expect world.shelf.collection().pieces.map(piece => piece.cells) == [turned]
   expect world.bench.piece.is_sealed() and world.bench.transfer is none
@@ -358,13 +355,13 @@ test "a slow screen doesn't draw a transfer out" {
 // Gives a tool the briefest tap, and returns the advice a while later.
 fn advice_after_tap(edit world: World, hands: Hands, seconds: Int = 3) -> Text {
   world.step(hands, 1.0 / 30.0)
-  run(edit world, Hands { ..hands, is_pressing: false }, seconds)
+  run(edit world, Hands { ..hands, press: none }, seconds)
   world.caption()
 }
 
 test "the press that turns a piece brings no word of a mishap or a refusal, however it's held" {
   var world = with_footed_bubble()
-  hands = Hands { ..pressing(:punty, 2), is_blowing: each(false, true) }
+  hands = Hands { ..pressing(:punty, aim: along_pipe(2)), is_blowing: each(false, true) }
   for _ in 0..180 {
     world.step(hands, 1.0 / 60.0)
     expect world.caption()
@@ -384,20 +381,26 @@ test "a press that's refused says why for four seconds, even on a still pipe, if
   )
   sagging = "Soft glass sags when the pipe stops turning."
   var world = with_footed_bubble()
-  _ = advice_after_tap(edit world, pressing(first, 7), seconds: 2)
-  expect advice_after_tap(edit world, Hands { ..pressing(second, 40), spin: 0 }, seconds: 1)
-    == sagging
-  expect advice_after_tap(edit world, Hands { ..pressing(second, 4), spin: 0 }) == words
+  _ = advice_after_tap(edit world, pressing(first, aim: along_pipe(7)), seconds: 2)
+  expect advice_after_tap(
+    edit world,
+    Hands { ..pressing(second, aim: along_pipe(40)), spin: 0 },
+    seconds: 1,
+  ) == sagging
+  expect advice_after_tap(edit world, Hands { ..pressing(second, aim: along_pipe(4)), spin: 0 })
+    == words
   run(edit world, Hands { tool: second, spin: 0 }, 2)
   expect world.caption() == sagging
-  run(edit world, pressing(second, 4), 5)
+  run(edit world, pressing(second, aim: along_pipe(4)), 5)
   expect world.caption() == words
 }
 
 test "a refusal is forgotten once it's no longer so" {
   var world = with_footed_bubble()
-  expect advice_after_tap(edit world, pressing(:opener, 7), seconds: 1).starts_with("It's sealed")
-  expect advice_after_tap(edit world, pressing(:punty, 2), seconds: 1).starts_with("Now work")
+  expect advice_after_tap(edit world, pressing(:opener, aim: along_pipe(7)), seconds: 1)
+    .starts_with("It's sealed")
+  expect advice_after_tap(edit world, pressing(:punty, aim: along_pipe(2)), seconds: 1)
+    .starts_with("Now work")
   run(edit world, Hands { tool: :opener }, 1)
   expect world.caption().starts_with("Press and hold on the soft glass")
 }
@@ -407,9 +410,9 @@ test "on the punty, advice about set glass comes before breath and refusals" {
   run(edit world, Hands { is_blowing: true }, 2)
   run(edit world, Hands {}, 40)
   for hands in [
-    pressing(:opener, 6),
-    pressing(:punty, 2),
-    pressing(:punty, 6),
+    pressing(:opener, aim: along_pipe(6)),
+    pressing(:punty, aim: along_pipe(2)),
+    pressing(:punty, aim: along_pipe(6)),
     Hands { is_blowing: true },
   ] {
     expect advice_after_tap(edit world, hands)
@@ -425,7 +428,7 @@ test "glass that tears from the punty is told of before breath and refusals, and
   }
 
   expect world.caption() == "The glass tore away."
-  hands = Hands { tool: :punty, aim: place_on(world.bench.edges(), 0.5), is_pressing: true }
+  hands = pressing(:punty, aim: place_on(world.bench.edges(), 0.5))
   expect advice_after_tap(edit world, hands) == "The glass tore away."
 }
 
@@ -445,13 +448,13 @@ fn busy_studios() -> List<World> {
   var watched = World(), reheating = visited(), cut = with_footed_bubble(), burst = visited()
   run(edit watched, Hands {}, 7)
   run(edit reheating, Hands { is_reheating: true, tilt: 1 }, 1)
-  cut.step(pressing(:shears, 10), 1.0 / 30.0)
+  cut.step(pressing(:shears, aim: along_pipe(10)), 1.0 / 30.0)
   while burst.bench.mishap is none {
     burst.step(Hands { is_blowing: true, is_reheating: true }, 1.0 / 30.0)
   }
 
   var on_show = copy cut
-  on_show.finish()
+  on_show.shelve()
   run(edit on_show, Hands {}, 1)
   [watched, reheating, cut, burst, on_show, in_mid_transfer()]
 }
@@ -517,19 +520,23 @@ test "however long the gaffer has worked, he's paused for 90 seconds, and then c
 test "a pause doesn't run out while a tool or Blow is held down" {
   var world = visited()
   world.pause()
-  run(edit world, each(Hands { is_blowing: true }, Hands { is_pressing: true }), 100)
+  run(edit world, each(Hands { is_blowing: true }, pressing(:torch)), 100)
   expect world.is_paused
 }
 
 test "the shears cut once after a pause if their press is new, and not if it was held through" {
   (is_new, paused_seconds) = (each(false, true), each(0, 1))
   var world = with_footed_bubble()
-  run(edit world, pressing(:torch, 10), 1)
+  run(edit world, pressing(:torch, aim: along_pipe(10)), 1)
   world.pause()
-  run(edit world, pressing(:shears, 10), paused_seconds)
+  run(edit world, pressing(:shears, aim: along_pipe(10)), paused_seconds)
   expect world.bench.piece.is_sealed()
 
-  hands = Hands { ..pressing(:shears, 10), press_number: if is_new { 1 } else { 0 } }
+  hands = Hands {
+    ..pressing(:shears, aim: along_pipe(10)),
+    press: Press { ..first_press, number: if is_new { 1 } else { 0 } },
+  }
+
   world.resume()
   run(edit world, hands, 1)
   expect world.bench.piece.offcuts.size == (if is_new { 1 } else { 0 })
@@ -537,7 +544,7 @@ test "the shears cut once after a pause if their press is new, and not if it was
 
 test "if the window changes shape in a pause, the shelf follows it and the piece on show stays" {
   var world = visited()
-  world.finish()
+  world.shelve()
   run(edit world, Hands {}, 1)
   var unpaused = copy world
   on_show = copy world.shelf.vessels[5]

@@ -1,5 +1,6 @@
-// The wall of a piece is a row of cells, from the pipe to the tip. Each is a ring of glass around
-// the pipe's axis, so a cross-section shows it twice. Lengths are in centimeters.
+// The wall of a piece is a row of cells, from the end that's held to the free one. On the pipe
+// that's from the neck to the tip, and on the punty from the base to the lip. Each cell is a ring
+// of glass around the axis, so a cross-section shows it twice. Lengths are in centimeters.
 import json { Json }
 import shading { Rgb, Vec2, black }
 
@@ -11,7 +12,7 @@ pub const softening_point: Millidegrees = 700_000
 
 // `radius` is that of the cell's far edge, where the next cell begins. `run` is how far the cell
 // reaches along the axis. `bend` is the angle by which the axis droops here, in a direction that
-// turns with the pipe.
+// turns with the pipe or the punty.
 pub data Shape { radius: F32, run: F32, bend: Vec2 = Vec2.zero() }
 
 // `dye` is how strongly the glass absorbs each color of light, and `lace` is how much white thread

@@ -114,7 +114,7 @@ pub fn Piece.reshape(edit self, at: Size, shape: Shape) {
   @cells[at].shape = Shape { ..shape, radius }
 }
 
-// Divides a soft cell in two. The part nearer the pipe gets this shape and this much of the glass.
+// Divides a soft cell in two. The part that comes first gets this shape and this much of the glass.
 pub fn Piece.split(edit self, at: Size, shape: Shape, glass: Micrograms) {
   require at < @cells.size
   claim identical(cold_cells(@cells, @holder), cold_cells(old @cells, old @holder))
@@ -161,7 +161,7 @@ pub spec fn Piece.mended(self, earlier: Piece) -> [Cell] {
   @cells[..] + fallen(@offcuts, earlier.offcuts.size)
 }
 
-// The latest offcut was the nearest to the pipe.
+// The latest offcut was the nearest to the pipe or the punty.
 spec fn fallen(offcuts: [Offcut], from: Size) -> [Cell] {
   if offcuts.size <= from { return [] }
   offcuts[offcuts.size - 1].cells[..] + fallen(offcuts[..offcuts.size - 1], from)

@@ -29,18 +29,18 @@ pub data Load {
   hang: F32 = 0.0,
   down: Vec2 = Vec2.zero(),
   spin: F32 = 0.0,
-  presses: List<Press> = [],
+  tool_forces: List<ToolForce> = [],
 }
 
 // A tool tries to move one part at a steady speed. The stiffer the glass, the more it falls short.
-pub type Press { part: Size, speed: F32, firmness: F32 }
+pub type ToolForce { part: Size, speed: F32, firmness: F32 }
 
-pub fn Press.on_run(cell: Size, speed: F32, firmness: F32) -> Press {
-  Press { part: 2 * cell + 1, speed, firmness }
+pub fn ToolForce.on_run(cell: Size, speed: F32, firmness: F32) -> ToolForce {
+  ToolForce { part: 2 * cell + 1, speed, firmness }
 }
 
-pub fn Press.on_radius(cell: Size, speed: F32, firmness: F32) -> Press {
-  Press { part: 2 * cell + 2, speed, firmness }
+pub fn ToolForce.on_radius(cell: Size, speed: F32, firmness: F32) -> ToolForce {
+  ToolForce { part: 2 * cell + 2, speed, firmness }
 }
 
 pub fn stretch(edit piece: Piece, load: Load, seconds: F32) {
@@ -107,7 +107,7 @@ fn drag_of(piece: Piece, rings: [Ring], load: Load) -> Drag {
     if not piece.is_edge_free(k) { drag.hold_still(2 * k + 2) }
   }
 
-  for press in load.presses { drag.resist(press.part, [1], press.firmness) }
+  for force in load.tool_forces { drag.resist(force.part, [1], force.firmness) }
   drag
 }
 
@@ -165,7 +165,7 @@ fn forces_on(rings: [Ring], load: Load) -> List<F32> {
     forces[2 * k + 2] += (fling - around) / 2 - along.y
   }
 
-  for press in load.presses { forces[press.part] += press.speed * press.firmness }
+  for force in load.tool_forces { forces[force.part] += force.speed * force.firmness }
   forces
 }
 

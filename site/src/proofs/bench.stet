@@ -46,12 +46,12 @@ fn stepped(take bench: Bench, hands: Hands, seconds: F32) -> Bench {
   bench
 }
 
-fn prepared(take bench: Bench, hands: Hands, seconds: F32) -> (Bench, List<Press>) {
-  presses = bench.prepare(hands, seconds)
-  (bench, presses)
+fn prepared(take bench: Bench, hands: Hands, seconds: F32) -> (Bench, List<ToolForce>) {
+  tool_forces = bench.prepare(hands, seconds)
+  (bench, tool_forces)
 }
 
-fn tooled(take bench: Bench, hands: Hands, seconds: F32) -> (Bench, List<Press>) {
-  presses = bench.use_tool(hands, seconds)
-  (bench, presses)
+fn tooled(take bench: Bench, hands: Hands, seconds: F32) -> (Bench, List<ToolForce>) {
+  tool_forces = bench.use_tool(hands, seconds)
+  (bench, tool_forces)
 }
