@@ -9,7 +9,8 @@ import widgets/tooltips { Tooltips }
 import ./controls { Controls, HandControls }
 import ./draw/scene
 import ./fingers
-import ./keys
+import ./input { Input }
+import ./keys { Order }
 import ./readout { Readout }
 import ./shelf { Collection, Shelf }
 import ./visitor
@@ -117,9 +118,7 @@ fn ask_for_room() -> Bool {
   )
 
   ignore_second_click()
-
-  // Either answer shows that somebody is still here.
-  @studio.hand_to_visitor()
+  @studio.heed(:answer)
   if has_agreed { @studio.make_room() }
   has_agreed
 }
@@ -140,8 +139,7 @@ fn drop_question() {
 action shelve() {
   skip if running
 
-  @studio.resume()
-  @studio.hand_to_visitor()
+  @studio.heed(:shelve)
   @studio.forget_news()
   if @studio.needs_room() and not await ask_for_room() { return }
   @studio.shelve()
@@ -151,44 +149,49 @@ action shelve() {
 action watch_gaffer() {
   skip if running
 
-  @studio.resume()
-  if @studio.gaffer_needs_room() {
-    // The question gets a whole 90 seconds, however long the pipe had been left.
-    @studio.hand_to_visitor()
-    if not await ask_for_room() { return }
-  }
-
+  @studio.heed(:watch_gaffer)
+  if @studio.gaffer_needs_room() and not await ask_for_room() { return }
   @studio.hand_to_gaffer()
 }
 
 fn gather() {
-  @studio.resume()
-  @studio.hand_to_visitor()
+  @studio.heed(:gather)
   @studio.gather()
   visitor.steady_pipe()
 }
 
 fn pause_or_resume() {
-  if @studio.is_paused { @studio.resume() } else { @studio.pause() }
+  @studio.heed(if @studio.is_paused { :resume } else { :pause })
 }
 
 // A press on the box that holds the controls is on its scrollbar, or between them.
 fn press_controls(event: PointerEvent) {
-  if not event.target_is_self { @studio.hand_to_visitor() }
+  if not event.target_is_self { @studio.heed(:setting) }
 }
 
 fn hear_key(event: KeyEvent) {
   // Enter clicks a button again for as long as it's held, which would pass for a new press.
   if @studio.is_paused and event.repeat and event.key == "Enter" { event.prevent_default() }
   order = @keyboard.press(event, keys.commands) else return
-  if order == :pause {
-    if not event.repeat { pause_or_resume() }
-    return
+  if input_for(order, event.repeat) is some(input) { @studio.heed(input) }
+  match order {
+    :pick_up(tool) => visitor.pick_up(tool)
+    :move_tool(change) => visitor.move_tool(change)
+    :use_tool => visitor.use_tool(event, @studio)
+    :blow => visitor.blow(:key(event.code), @studio.bench.piece_number)
+    :reheat => visitor.reheat()
+    :spin(change) => visitor.change_spin(change)
+    :tilt(change) => visitor.change_tilt(change)
+    :pause => if not event.repeat { pause_or_resume() }
   }
+}
 
-  @studio.hand_to_visitor()
-  visitor.obey(order, event, @studio)
-  if order is :use_tool | :blow | :reheat and not event.repeat { @studio.resume() }
+// P is Pause or Resume by turns, so `pause_or_resume` says which.
+table input_for(order: Order, is_repeat: Bool) -> Input? {
+  :pause                        | _     => none
+  :use_tool or :blow or :reheat | false => :new_press
+  :use_tool or :blow or :reheat | true  => :held_key
+  _                             | _     => :setting
 }
 
 view Page() {
@@ -206,9 +209,8 @@ view Page() {
       on.mount={@screen = element}
       on.pointerdown={
         if not visitor.is_main_button(event) or ignore_second_click.running { return }
-        @studio.hand_to_visitor()
+        @studio.heed(:new_press)
         visitor.press(event, @studio.bench.piece_number)
-        @studio.resume()
       }
       on.pointermove={visitor.point(event)}
       on.pointerleave={visitor.leave(event)}
@@ -234,12 +236,12 @@ view Page() {
           <HandControls
             on.pointerdown={press_controls(event)}
             on.click={press_controls(event)}
-            on.input={@studio.hand_to_visitor()}
+            on.input={@studio.heed(:setting)}
             hands={
               if @studio.gaffer is none { visitor.hands(@studio) } else { @studio.bench.hands }
             }
             piece_number={@studio.bench.piece_number}
-            on.work={@studio.resume()}
+            on.work={@studio.heed(:new_press)}
             on.shelve={shelve()}
             on.gather={gather()}
           />

@@ -1,7 +1,6 @@
 // What the visitor is doing with the controls.
 import shading { Vec2, vec2 }
 import ./hands { Hands, Press }
-import ./keys { Order }
 import ./outline { place_on }
 import ./tools { Tool }
 import ./world { World }
@@ -98,6 +97,10 @@ pub fn set_spin(percent: Int) { @spin = percent.clamp(0, 100) }
 
 pub fn set_tilt(percent: Int) { @tilt = percent.clamp(0, 100) }
 
+pub fn change_spin(change: Int) { set_spin(@spin + change) }
+
+pub fn change_tilt(change: Int) { set_tilt(@tilt + change) }
+
 // A fresh gather would be flung off a pipe that was still spinning out a plate.
 pub fn steady_pipe() {
   (@spin, @tilt) = (20, 0)
@@ -131,13 +134,13 @@ pub action reheat() {
   await sleep_unpaused(3s)
 }
 
-fn move_tool(change: Int) {
+pub fn move_tool(change: Int) {
   @along = (@along + change).clamp(0, 100)
   @is_aiming_by_keys = true
 }
 
 // A tool that's already at the glass is used where it's seen, even if the pointer put it there.
-fn use_tool(key: KeyEvent, studio: World) {
+pub fn use_tool(key: KeyEvent, studio: World) {
   if @on_tool is not none { return }
   is_at_glass = aim(studio) is some(at) and tools.grip(studio.bench.edges(), at) is not none
   if not is_at_glass { @is_aiming_by_keys = true }
@@ -145,21 +148,6 @@ fn use_tool(key: KeyEvent, studio: World) {
 
   // A key that's repeating went down earlier, perhaps on another piece.
   tap(if key.repeat { none } else { studio.bench.piece_number })
-}
-
-pub fn obey(order: Order, key: KeyEvent, studio: World) {
-  match order {
-    :pick_up(chosen) => pick_up(chosen)
-    :move_tool(change) => move_tool(change)
-    :use_tool => use_tool(key, studio)
-    :blow => blow(:key(key.code), studio.bench.piece_number)
-    :reheat => reheat()
-    :spin(change) => set_spin(@spin + change)
-    :tilt(change) => set_tilt(@tilt + change)
-
-    // It's the studio that pauses, and the hands stay as they are.
-    :pause => {}
-  }
 }
 
 fn aim(studio: World) -> Vec2? {

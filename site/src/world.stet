@@ -6,6 +6,7 @@ import ./figures { Figures }
 import ./gaffer { Gaffer, gather_for, make }
 import ./glass/gather { gather }
 import ./hands { Hands }
+import ./input { Input }
 import ./news { News }
 import ./outline { Pose }
 import ./scraps { Scrap }
@@ -16,7 +17,9 @@ import ./stage
 // The shelf begins with this many of the gaffer's pieces.
 const first_pieces = 5
 
-// The gaffer takes the pipe back if the visitor leaves it alone for this long.
+// The gaffer's wait: he takes the pipe back, and ends any pause, once `idle_seconds` passes this.
+// All time counts toward it, in `count_time`. Just two things start it afresh: any Input, in
+// `heed`, and a step in which the hands keep him away.
 const patience_seconds: F32 = 90
 
 // `gaffer` is none while the visitor has the pipe, and `is_worked` says whether this piece is their
@@ -102,17 +105,17 @@ pub fn World.caption(self) -> Text {
 
 pub fn World.forget_news(edit self) { @news = News() }
 
-// Whoever has the pipe keeps it, but somebody is at the controls, so the 90 seconds start afresh.
-pub fn World.pause(edit self) {
-  claim @is_paused and @is_still_as(old self)
+// Does what any input of this kind does, before its own job. A visitor who takes the pipe carries
+// on with whatever is on it.
+pub fn World.heed(edit self, input: Input) {
+  claim @is_still_as(World { ..old self, gaffer: @gaffer })
+  claim if input == :pause { @is_paused and @is_still_as(old self) }
+  claim if input == :resume { not @is_paused and @is_still_as(old self) }
 
-  (@is_paused, @idle_seconds) = (true, 0)
-}
-
-pub fn World.resume(edit self) {
-  claim not @is_paused and @is_still_as(old self)
-
-  if @is_paused { (@is_paused, @idle_seconds) = (false, 0) }
+  if input.takes_pipe { @gaffer = none }
+  if input.ends_pause { @is_paused = false }
+  if input == :pause { @is_paused = true }
+  @idle_seconds = 0
 }
 
 // `hands` are the visitor's, and count for nothing while the gaffer has the pipe.
@@ -124,8 +127,9 @@ pub fn World.step(edit self, hands: Hands, seconds: F32) {
     @has_kept_pause(old self, seconds, hands.press is not none or hands.is_blowing)
   }
 
+  if @keeps_gaffer_away(hands) { @idle_seconds = 0 }
   if @is_paused {
-    @hold_still(hands, seconds)
+    if @gaffer is none { @bench.hold_still(hands, seconds) }
   } else if @is_between_pieces {
     @change_over(seconds)
   } else {
@@ -149,6 +153,11 @@ pub fn World.wait(edit self, seconds: F32) {
 
   if not @is_paused { @bench.wait(seconds) }
   @count_time(seconds)
+}
+
+// A tool or Blow that's held down does, except while a finished piece is taking its time on show.
+fn World.keeps_gaffer_away(self, hands: Hands) -> Bool {
+  (hands.is_pressing() or hands.is_blowing) and (@is_paused or not @is_between_pieces)
 }
 
 // Time passes for the gaffer, the news and the shelf. A pause doesn't stop the gaffer's wait, or
@@ -210,16 +219,7 @@ fn World.step_bench(edit self, hands: Hands, seconds: F32) {
 
   @bench.step(hands, seconds)
   if @bench.mishap is some(mishap) { @news.add_mishap(mishap) }
-  if hands.is_pressing() or hands.is_blowing { @idle_seconds = 0 }
 }
-
-fn World.hold_still(edit self, hands: Hands, seconds: F32) {
-  if @gaffer is none { @bench.hold_still(hands, seconds) }
-  if hands.is_pressing() or hands.is_blowing { @idle_seconds = 0 }
-}
-
-// The visitor carries on with whatever is on the pipe.
-pub fn World.hand_to_visitor(edit self) { (@gaffer, @idle_seconds) = (none, 0) }
 
 fn World.maker(self) -> Maker {
   if @gaffer is none { :visitor } else { :gaffer }

@@ -9,7 +9,7 @@ import ./tools { Tool }
 
 fn visited() -> World {
   var world = World()
-  world.hand_to_visitor()
+  world.heed(:setting)
   world
 }
 
@@ -78,6 +78,25 @@ test "the gaffer shelves a piece that a visitor has walked away from" {
   expect world.gaffer is not none and world.shelf.vessels[5].maker == :visitor
 }
 
+test "each input gives a fresh 90 seconds" {
+  var world = visited()
+  world.wait(80)
+  world.heed(each(Input.all))
+  world.wait(89)
+  expect world.gaffer is none
+  world.wait(2)
+  expect world.gaffer is not none
+}
+
+test "a held tool or Blow stops the gaffer's wait, but not while a piece is on show" {
+  is_on_show = each(false, true)
+  var world = visited()
+  if is_on_show { world.shelve() }
+  run(edit world, each(Hands { is_blowing: true }, pressing(:torch)), 3)
+  world.wait(88)
+  expect (world.gaffer is not none) == is_on_show
+}
+
 test "an untouched gather isn't shelved, and no piece is shelved twice" {
   var world = visited()
   world.hand_to_gaffer()
@@ -96,7 +115,7 @@ test "a piece that was only spun is still the visitor's work" {
 }
 
 fn after_tap(take world: World, hands: Hands) -> World {
-  world.hand_to_visitor()
+  world.heed(:setting)
   world.step(hands, 1.0 / 15.0)
   world
 }
@@ -435,7 +454,7 @@ test "glass that tears from the punty is told of before breath and refusals, and
 test "a visitor can take the pipe from the gaffer in the middle of his transfer" {
   var world = World()
   while world.bench.transfer is none { world.step(Hands {}, 1.0 / 30.0) }
-  world.hand_to_visitor()
+  world.heed(:setting)
   run(edit world, Hands {}, 2)
   expect world.bench.transfer is none and world.bench.piece.holder == :punty
   expect world.gaffer is none and not is_saved_on_leaving(world)
@@ -464,7 +483,7 @@ test "whatever the hands do in a pause, the studio goes on as if there had been 
   var rng = random.new(each(0..3))
   for busy in busy_studios() {
     var paused = copy busy, unpaused = copy busy
-    paused.pause()
+    paused.heed(:pause)
     for _ in 0..20 {
       run(edit paused, random_hands(edit rng), 1)
       paused.wait(1)
@@ -474,7 +493,7 @@ test "whatever the hands do in a pause, the studio goes on as if there had been 
 
     // The advice goes by the tool, so the visitor picks up the one that they had.
     run(edit paused, busy.bench.hands, 1)
-    paused.resume()
+    paused.heed(:resume)
     for _ in 0..150 {
       paused.step(Hands {}, 1.0 / 30.0)
       unpaused.step(Hands {}, 1.0 / 30.0)
@@ -487,9 +506,9 @@ test "whatever the hands do in a pause, the studio goes on as if there had been 
 
 test "a pause isn't work, and nor is a spin that never told on the glass" {
   var world = visited()
-  world.pause()
+  world.heed(:pause)
   run(edit world, Hands { spin: 1, tilt: 1 }, 2)
-  world.resume()
+  world.heed(:resume)
   run(edit world, Hands {}, 1)
   expect not is_saved_on_leaving(world)
 }
@@ -498,7 +517,7 @@ test "a pause that's left for 90 seconds ends, and the gaffer shelves the piece 
   var world = with_footed_bubble()
   run(edit world, Hands {}, 5)
   cells = copy world.bench.piece.cells
-  world.pause()
+  world.heed(:pause)
   run(edit world, Hands {}, 89)
   expect world.is_paused and world.gaffer is none
   run(edit world, Hands {}, 2)
@@ -510,7 +529,7 @@ test "however long the gaffer has worked, he's paused for 90 seconds, and then c
   var world = World()
   run(edit world, Hands {}, 100)
   before = copy world
-  world.pause()
+  world.heed(:pause)
   world.wait(89)
   expect world.is_paused
   world.wait(2)
@@ -519,7 +538,7 @@ test "however long the gaffer has worked, he's paused for 90 seconds, and then c
 
 test "a pause doesn't run out while a tool or Blow is held down" {
   var world = visited()
-  world.pause()
+  world.heed(:pause)
   run(edit world, each(Hands { is_blowing: true }, pressing(:torch)), 100)
   expect world.is_paused
 }
@@ -528,7 +547,7 @@ test "the shears cut once after a pause if their press is new, and not if it was
   (is_new, paused_seconds) = (each(false, true), each(0, 1))
   var world = with_footed_bubble()
   run(edit world, pressing(:torch, aim: along_pipe(10)), 1)
-  world.pause()
+  world.heed(:pause)
   run(edit world, pressing(:shears, aim: along_pipe(10)), paused_seconds)
   expect world.bench.piece.is_sealed()
 
@@ -537,7 +556,7 @@ test "the shears cut once after a pause if their press is new, and not if it was
     press: Press { ..first_press, number: if is_new { 1 } else { 0 } },
   }
 
-  world.resume()
+  world.heed(:resume)
   run(edit world, hands, 1)
   expect world.bench.piece.offcuts.size == (if is_new { 1 } else { 0 })
 }
@@ -548,7 +567,7 @@ test "if the window changes shape in a pause, the shelf follows it and the piece
   run(edit world, Hands {}, 1)
   var unpaused = copy world
   on_show = copy world.shelf.vessels[5]
-  world.pause()
+  world.heed(:pause)
   world.resize(0.5)
   unpaused.resize(0.5)
   unpaused.wait(60)
