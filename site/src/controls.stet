@@ -2,22 +2,25 @@
 import icons { Icon }
 import ./colors { Color }
 import ./hands { Hands }
+import ./routing
+import ./studio
 import ./tools { Tool }
 import ./visitor
 
-// Pause stands apart, since using any of the others takes the pipe.
-pub view Controls(is_paused: Bool, on.pause_or_resume, children: view()) {
+// They show what `hands` are doing. Pause stands apart, since using any of the others takes the
+// pipe.
+pub view Controls(hands: Hands) {
   <div class="controls">
-    children()
+    <HandControls hands={hands}/>
     <div role="group" aria-label="Time">
       <button
         class="ghost"
-        data-tip={if is_paused { "Go on from here" } else { "Stop the glass where it is" }}
+        data-tip={if studio.is_paused { "Go on from here" } else { "Stop the glass where it is" }}
         data-tip-keys="P"
-        on.click={on.pause_or_resume()}
+        on.click={studio.pause_or_resume()}
         on.keydown.enter={if event.repeat { event.prevent_default() }}
       >
-        if is_paused {
+        if studio.is_paused {
           <Icon name={icons.play}/>"Resume"
         } else {
           <Icon name={icons.pause}/>"Pause"
@@ -27,10 +30,13 @@ pub view Controls(is_paused: Bool, on.pause_or_resume, children: view()) {
   </div>
 }
 
-// `hands` is what's being done now to the piece of this number, and `on.work` hears each press of
-// Blow or Reheat.
-pub view HandControls(hands: Hands, piece_number: Int, on.work, on.shelve, on.gather, ...div) {
-  <div class="hand-controls" role="presentation" ...>
+view HandControls(hands: Hands) {
+  <div
+    class="hand-controls"
+    role="presentation"
+    on.pointerdown={routing.touch_controls(event)}
+    on.click={routing.touch_controls(event)}
+  >
     <div role="group" aria-label="Tools">
       <ToolButton
         tool={:torch}
@@ -82,12 +88,12 @@ pub view HandControls(hands: Hands, piece_number: Int, on.work, on.shelve, on.ga
       />
     </div>
     <Swatches held={hands.tool}/>
-    <PipeControls hands={hands} piece_number={piece_number} on.work={on.work()}/>
+    <PipeControls hands={hands}/>
     <div role="group" aria-label="Piece">
-      <button class="ghost" data-tip="Cool it and put it on the shelf" on.click={on.shelve()}>
+      <button class="ghost" data-tip="Cool it and put it on the shelf" on.click={studio.shelve()}>
         <Icon name={icons.amphora}/>"Shelve"
       </button>
-      <button class="ghost" data-tip="Start over with fresh glass" on.click={on.gather()}>
+      <button class="ghost" data-tip="Start over with fresh glass" on.click={studio.gather()}>
         <Icon name={icons.rotate_ccw}/>"Gather"
       </button>
     </div>
@@ -116,25 +122,16 @@ view Swatches(held: Tool) {
   </div>
 }
 
-view PipeControls(hands: Hands, piece_number: Int, on.work) {
+view PipeControls(hands: Hands) {
   <div role="group" aria-label="Pipe">
     <button
       class="primary"
       data-tip="Press for a puff, or hold"
       data-tip-keys="B"
       class.working={hands.is_blowing}
-      on.pointerdown={
-        if not visitor.is_main_button(event) { return }
-        visitor.blow(:pointer(event.id), piece_number)
-        on.work()
-      }
+      on.pointerdown={routing.press_blow(event)}
       on.pointerleave={visitor.lift(:pointer(event.id))}
-      on.click={
-        // A pointer has had its puff already, so this is only for Enter and the space bar.
-        if event.click_count != 0 { return }
-        visitor.puff(piece_number)
-        on.work()
-      }
+      on.click={routing.click_blow(event)}
     >
       <Icon name={icons.wind}/>"Blow"
     </button>
@@ -143,10 +140,7 @@ view PipeControls(hands: Hands, piece_number: Int, on.work) {
       class.working={hands.is_reheating}
       data-tip="Soften it all in the furnace"
       data-tip-keys="R"
-      on.click={
-        visitor.reheat()
-        on.work()
-      }
+      on.click={routing.click_reheat()}
     >
       <Icon name={icons.sun}/>"Reheat"
     </button>
@@ -156,14 +150,14 @@ view PipeControls(hands: Hands, piece_number: Int, on.work) {
         data-tip="Fast flares it, and still lets it sag"
         data-tip-keys="A D"
         share={hands.spin}
-        on.slide={visitor.set_spin(value)}
+        on.slide={routing.set_spin(value)}
       />
       <Slider
         name="Tilt"
         data-tip="Hang it to draw it out"
         data-tip-keys="W S"
         share={hands.tilt}
-        on.slide={visitor.set_tilt(value)}
+        on.slide={routing.set_tilt(value)}
       />
     </div>
   </div>

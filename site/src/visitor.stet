@@ -2,8 +2,8 @@
 import shading { Vec2, vec2 }
 import ./hands { Hands, Press }
 import ./outline { place_on }
+import ./studio
 import ./tools { Tool }
-import ./world { World }
 
 // What holds a control down: a pointer, by its id, or a key, by its place on the keyboard. Only
 // that one can let it go.
@@ -20,7 +20,7 @@ var latest_press: Press? = none
 // The number of the piece that was there when the latest puff began.
 var puffed_piece = 0
 
-// The keys hold the tool where this percentage of the glass is between it and the pipe.
+// The keys hold the tool where this percentage of the glass is between it and the holder.
 var along = 80
 var is_aiming_by_keys = false
 
@@ -29,26 +29,19 @@ var spin = 20
 var tilt = 0
 var on_blow = Set<Presser>()
 
-var is_paused = false
-
-pub fn set_paused(is_now_paused: Bool) { @is_paused = is_now_paused }
-
 // Sleeps for this long, not counting the time in any pause.
 fn sleep_unpaused(time: Duration) {
   var left = time
   while left > 0s {
-    await until not @is_paused
+    await until not studio.is_paused
     began = Clock.monotonic()
-    await race(() => await sleep(left), () => { await until @is_paused })
-    if not @is_paused { return }
+    await race(() => await sleep(left), () => { await until studio.is_paused })
+    if not studio.is_paused { return }
     left -= Clock.monotonic() - began
   }
 }
 
 pub fn pick_up(chosen: Tool) { @tool = chosen }
-
-// On a Mac, a click with Ctrl is a right click too.
-pub fn is_main_button(event: PointerEvent) -> Bool { event.button == 0 and not event.ctrl }
 
 fn is_second_pointer(event: PointerEvent) -> Bool {
   @on_tool is some(:pointer(id)) and id != event.id
@@ -60,11 +53,11 @@ pub fn point(event: PointerEvent) {
   @pointer = vec2(F32(event.x / max(event.width, 1.0)), F32(event.y / max(event.height, 1.0)))
 }
 
-pub fn press(event: PointerEvent, piece_number: Int) {
+pub fn press(event: PointerEvent) {
   if is_second_pointer(event) { return }
   point(event)
   @on_tool = :pointer(event.id)
-  tap(piece_number)
+  tap(studio.piece_number)
 }
 
 pub fn leave(event: PointerEvent) {
@@ -114,16 +107,16 @@ pub fn stand_back() {
 }
 
 // Blowing lasts as long as its button is held, and even the quickest press gives a whole puff.
-pub fn blow(presser: Presser, piece_number: Int) {
+pub fn blow(presser: Presser) {
   if @on_blow.has(presser) { return }
   @on_blow.add(presser)
-  puff(piece_number)
+  puff()
 }
 
-pub action puff(piece_number: Int) {
+pub action puff() {
   restart if running
 
-  @puffed_piece = piece_number
+  @puffed_piece = studio.piece_number
   await sleep_unpaused(550ms)
 }
 
@@ -140,32 +133,34 @@ pub fn move_tool(change: Int) {
 }
 
 // A tool that's already at the glass is used where it's seen, even if the pointer put it there.
-pub fn use_tool(key: KeyEvent, studio: World) {
+pub fn use_tool(key: KeyEvent) {
   if @on_tool is not none { return }
-  is_at_glass = aim(studio) is some(at) and tools.grip(studio.bench.edges(), at) is not none
+  is_at_glass = aim() is some(at) and tools.grip(studio.world.bench.edges(), at) is not none
   if not is_at_glass { @is_aiming_by_keys = true }
   @on_tool = :key(key.code)
 
   // A key that's repeating went down earlier, perhaps on another piece.
-  tap(if key.repeat { none } else { studio.bench.piece_number })
+  tap(if key.repeat { none } else { studio.piece_number })
 }
 
-fn aim(studio: World) -> Vec2? {
-  if @is_aiming_by_keys { return place_on(studio.bench.edges(), F32(@along) / 100) }
+fn aim() -> Vec2? {
+  if @is_aiming_by_keys {
+    return place_on(studio.world.bench.edges(), F32(@along) / 100)
+  }
 
   // A finger leaves as soon as it's lifted, but its tap still needs somewhere to land.
   seen = if @has_left and not tap.running { none } else { @pointer }
-  camera = studio.camera()
+  camera = studio.world.camera()
   seen.map(uv => camera.top_left + uv * camera.size)
 }
 
-pub fn hands(studio: World) -> Hands {
+pub fn hands() -> Hands {
   // What's really held goes on to the next piece, but what's left of a tap or a puff doesn't.
-  is_tapping = tap.running and @latest_press?.piece_number == studio.bench.piece_number
-  is_puffing = puff.running and @puffed_piece == studio.bench.piece_number
+  is_tapping = tap.running and @latest_press?.piece_number == studio.piece_number
+  is_puffing = puff.running and @puffed_piece == studio.piece_number
   Hands {
     tool: @tool,
-    aim: aim(studio),
+    aim: aim(),
     press: if @on_tool is not none or is_tapping { @latest_press } else { none },
     spin: F32(@spin) / 100,
     tilt: F32(@tilt) / 100,
