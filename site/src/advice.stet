@@ -1,8 +1,8 @@
 // A line of advice for the visitor, which says why the glass isn't answering or what to try next.
+import ./form { Form }
 import ./glass/piece { Piece }
 import ./glass/wall
 import ./hands { Hands }
-import ./shelf { Form }
 import ./tools { Refusal, Tool }
 
 // `refused` is why a recent press did nothing. It's only told for as long as it's still so.

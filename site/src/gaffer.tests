@@ -1,5 +1,5 @@
+import ./form { Form }
 import ./glass/samples { reach_of, width_of }
-import ./shelf { Form }
 
 test "each recipe makes what it's meant to, in color" {
   number = each(0..15)

@@ -1,6 +1,6 @@
 // Keeps the visitors' pieces in the browser, and the same in every tab.
 import storage
-import ./shelf { Collection }
+import ./keepsake { Collection }
 import ./studio
 
 live saved = storage.slot("shelf", Collection {}, on.outside_change: follow_other_tab())

@@ -1,8 +1,8 @@
 // The page's one World, and all the ways in which the page changes it.
 import ./input { Input }
+import ./keepsake { Collection }
 import ./question
 import ./saving
-import ./shelf { Collection }
 import ./visitor
 import ./world { World }
 

@@ -1,12 +1,12 @@
 import random
 import shading { vec2 }
 import ./bench { Bench }
+import ./form { Form }
 import ./gaffer { make }
 import ./glass/gather { gather }
 import ./glass/samples { even_globe, globe, reach_of, width_of }
 import ./hands { Hands }
 import ./outline { place_on }
-import ./shelf { Form }
 import ./test_helpers/benchwork {
   along_pipe, first_press, footed_bubble, hold, on_punty, piece_after, pressing,
 }

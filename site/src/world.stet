@@ -7,12 +7,14 @@ import ./gaffer { Gaffer, gather_for, make }
 import ./glass/gather { gather }
 import ./hands { Hands }
 import ./input { Input }
+import ./keepsake { Collection }
 import ./news { News }
 import ./outline { Pose }
 import ./scraps { Scrap }
-import ./shelf { Collection, Maker, Shelf, Vessel, yours_in }
+import ./shelf { Shelf, yours_in }
 import ./sparks { Sparks }
 import ./stage
+import ./vessel { Maker, Vessel }
 
 // The shelf begins with this many of the gaffer's pieces.
 const first_pieces = 5
@@ -47,7 +49,7 @@ pub fn World.new(collection: Collection = Collection {}) -> World {
   var world = World { bench: Bench(gather()) }
   for number in 0..first_pieces {
     // Long steps are a little rougher, but they let the page open sooner.
-    world.shelf.add(Vessel(make(number, 1.0 / 15.0), world.bench.pose(), :gaffer))
+    world.shelf.add(Vessel.from_bench(make(number, 1.0 / 15.0), world.bench.pose(), :gaffer))
   }
 
   world.restore(collection)
@@ -279,7 +281,7 @@ pub fn World.shelve(edit self) {
   }
 
   if @is_between_pieces or @needs_room() { return }
-  @shelf.add(Vessel(@bench.piece, @bench.pose(), @maker()))
+  @shelf.add(Vessel.from_bench(@bench.piece, @bench.pose(), @maker()))
   @is_between_pieces = true
 }
 

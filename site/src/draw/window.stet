@@ -5,8 +5,8 @@ import shading {
   Quad, Rgb, Rgba, Vec2, abs, exp, fract, mix, modulo, noise, rgb, sin, smoothstep, vec2,
 }
 import ../outline { bounds }
-import ../shelf { Vessel }
 import ../stage { shelf_spacing, shelf_y, show_at }
+import ../vessel { Vessel }
 import ./light { Lighting }
 import ./rods { Rod }
 

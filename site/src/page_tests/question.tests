@@ -1,6 +1,6 @@
 // The question that a full shelf brings up.
 import test_tabs { BrowserTab, becomes_true, css, wait }
-import ../shelf { Keepsake }
+import ../keepsake { Keepsake }
 import ../test_helpers/tabs {
   Way, blow_for, caption, figures, fill_shelf, hold_blow, hold_key, is_asking, is_gaffer_at_work,
   is_open, is_paused, let_go_of_blow, open_on_laptop, open_page, open_studio, poke, saved_pieces,

@@ -2,8 +2,9 @@
 import json
 import shading { vec2 }
 import test_tabs { BrowserTab, TestColor, wait }
-import ../shelf { Collection, first_shelf, second_shelf }
+import ../keepsake { Collection }
 import ../stage
+import ../test_helpers/old_saves { shelf_before_lumps_and_gourds, shelf_before_the_punty }
 import ../test_helpers/tabs {
   blow_for, color_at, is_gaffer_at_work, is_open, let_pass, look, neck, open_page, open_studio,
   saved_pieces, shelve_gathers, use_tool, with_footed_bubble,
@@ -92,7 +93,7 @@ test "the studio still opens if what was saved is damaged, and leaves that alone
 
 test "a shelf that an earlier version saved is kept as it was, and can be added to" {
   set_time_limit(480s)
-  old_shelf = each(first_shelf, second_shelf)
+  old_shelf = each(shelf_before_lumps_and_gourds, shelf_before_the_punty)
   tab = open_page()
   tab.store(:local, "shelf", old_shelf)
   tab.reload()

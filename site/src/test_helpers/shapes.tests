@@ -1,11 +1,28 @@
-// How the tests judge the shape of a piece.
+// How the tests make and judge the shape of a piece.
 import math { pi }
+import shading { vec2 }
 import ../bench { Bench }
-import ../glass/cell { glass_in }
+import ../glass/cell { Cell, Shape, glass_in }
 import ../glass/gather { gather }
 import ../glass/piece { Piece }
+import ../glass/wall
 import ../outline { Edge }
 import ../stage
+
+// A piece on the punty, whose edges are at these lengths and radii from its base.
+pub fn turned(edges: [(F32, F32)], thickness: F32 = 0.3) -> Piece {
+  var cells = List<Cell>(), near = vec2(0, 0)
+  for (x, y) in edges + [(F32(40), wall.collar_radius), (F32(41), wall.collar_radius)] {
+    volume = wall.area_between(near, vec2(x, y)) * thickness
+    glass = (volume * wall.micrograms_per_cc).to_int_clamped()
+    cells.insert(0, Cell { glass, heat: 0, shape: Shape { radius: near.y, run: x - near.x } })
+    near = vec2(x, y)
+  }
+
+  var piece = Piece(cells)
+  piece.transfer(2)
+  piece
+}
 
 // The piece must have begun as a gather of the usual size.
 pub fn expect_all_there_and_sensible(piece: Piece) {

@@ -2,7 +2,8 @@
 import json
 import shading { Vec2, vec2 }
 import test_tabs { BrowserTab, TestColor, css, open_blank_tab, wait }
-import ../shelf { Collection, Keepsake, first_shelf }
+import ../keepsake { Collection, Keepsake }
+import ./old_saves { shelf_before_lumps_and_gourds }
 
 // ## Opening the page
 
@@ -219,6 +220,7 @@ pub fn shelve_gathers(tab: BrowserTab, count: Int) {
 
 // The page hears this as another tab's shelving of seven gathers.
 pub fn fill_shelf(tab: BrowserTab) {
-  full = Collection { pieces: List.filled(7, json.decode<Collection>(first_shelf).pieces[0]) }
+  gather = json.decode<Collection>(shelf_before_lumps_and_gourds).pieces[0]
+  full = Collection { pieces: List.filled(7, gather) }
   tab.store(:local, "shelf", json.encode(full))
 }
