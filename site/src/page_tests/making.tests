@@ -1,12 +1,36 @@
 // Whole pieces, from the gather to the shelf.
-import shading { vec2 }
+import shading { Vec2, vec2 }
 import test_tabs { css, wait }
+import ../glass/wall
+import ../outline { Pose, outline }
+import ../test_helpers/shapes { end_of }
 import ../test_helpers/tabs {
-  ShownFigures, caption, color_at, figures, grams, hold_blow, hold_key, is_molten, let_go_of_blow,
-  let_pass, look, neck, open_page, point_at, press_key, with_footed_bubble,
+  ShownFigures, caption, color_at, figures, grams, hold_blow, hold_key, is_intact, is_molten,
+  let_go_of_blow, let_pass, look, neck, open_on_laptop, open_page, point_at, press_key,
+  saved_pieces, with_footed_bubble,
 }
 
 with test_tabs
+
+test "README.md's first piece comes out as it says, at once or with three seconds between steps" {
+  set_time_limit(480s)
+  (tab, hesitation) = (open_on_laptop(), each(0s, 3s))
+  wait(hesitation)
+  hold_key(tab, "b", 2s)
+  wait(hesitation)
+  tab.press("3")
+  hold_key(tab, "f", 3s)
+  wait(hesitation)
+  tab.click("Shelve")
+  expect caption(tab) == "The flask cools, and goes on the shelf."
+  wait(4200ms)
+  expect caption(tab).starts_with("Press and hold") and is_intact(tab, "2,402 g")
+
+  tab.reload()
+  [flask] = saved_pieces(tab) else panic("not one piece")
+  edges = outline(flask.cells, Pose { at: Vec2.zero() }, wall.collar_radius)
+  expect end_of(edges).flat_radius > 2.5
+}
 
 test "the keys take over the pipe, and can spin an opened bubble into a plate" {
   set_time_limit(480s)
