@@ -157,7 +157,7 @@ pub fn World.wait(edit self, seconds: F32) {
   @count_time(seconds)
 }
 
-// A tool or Blow that's held down does, except while a finished piece is taking its time on show.
+// A tool or Blow that's held down keeps him away, except while a finished piece cools on show.
 fn World.keeps_gaffer_away(self, hands: Hands) -> Bool {
   (hands.is_pressing() or hands.is_blowing) and (@is_paused or not @is_between_pieces)
 }
@@ -214,7 +214,7 @@ fn World.step_bench(edit self, hands: Hands, seconds: F32) {
     return
   }
 
-  if @bench.is_worked_by(hands) { @is_worked = true }
+  @is_worked = @is_worked or @bench.is_worked_by(hands)
   if hands.tool.refusal(@bench.piece) is some(refusal) and @bench.is_reached_by(hands) {
     @news.add_refusal(refusal, not hands.continues_press_of(@bench.hands))
   }
